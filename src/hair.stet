@@ -28,10 +28,20 @@ pub type Length = Int where shortest <= it <= longest_on_arrival + fastest_growt
 pub type Snips = Int where 0 <= it <= longest_on_arrival / snip_length
 
 // The hair that a customer comes in with.
-pub data Hair { lengths: [ChairLength; lock_count], growth: [DailyGrowth; lock_count] }
+pub data Hair {
+  lengths: [ChairLength; lock_count],
+  growth: [DailyGrowth; lock_count],
+  cowlick: Lock,
+  // The cowlick misbehaves from this length until it has grown by one snip.
+  awkward_length: ChairLength,
+}
 
 pub fn Hair.length_of(self, lock: Lock) -> ChairLength { @lengths[Int(lock)] }
 pub fn Hair.growth_of(self, lock: Lock) -> DailyGrowth { @growth[Int(lock)] }
+
+pub fn Hair.is_awkward(self, lock: Lock, length: Length) -> Bool {
+  lock == @cowlick and @awkward_length <= length < @awkward_length + snip_length
+}
 
 // A haircut is a count of snips for each lock, so any value of this type can be given.
 pub type Haircut { pub readonly hair: Hair, pub readonly snips: [Snips; lock_count] }

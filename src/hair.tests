@@ -1,6 +1,8 @@
 const sample = Hair {
   lengths: [30, 100, 100, 100, 100, 160, 100, 100, 100],
   growth: [3, 1, 1, 1, 1, 4, 1, 1, 1],
+  cowlick: :crown,
+  awkward_length: 70,
 }
 
 expect Lock.all.size == lock_count

@@ -31,7 +31,7 @@ fn run_on_screen(edit app: App) -> ui.Ending {
 
 fn main() -> u8 {
   _ = cli.read<Options>("haircut") catch e { return cli.report(e) }
-  var app = App.new(Hair { lengths: [100; 9], growth: [2; 9] })
+  var app = App.new(Hair { lengths: [100; 9], growth: [2; 9], cowlick: :crown, awkward_length: 70 })
   ending = run_on_screen(edit app) catch e {
     return io.report(1, "haircut: can't use the terminal: {e}")
   }

@@ -8,7 +8,8 @@ const left = "\x1b[D"
 
 // Returns the text on the screen after these keys are typed.
 fn screen_after(keys: Str) -> Text {
-  var app = App.new(Hair { lengths: [100; 9], growth: [2; 9] }), session = ui.Session.new((80, 24))
+  var app = App.new(Hair { lengths: [100; 9], growth: [2; 9], cowlick: :crown, awkward_length: 70 })
+  var session = ui.Session.new((80, 24))
   session.send_keys(keys)
   frame = session.render((edit provider) => with ui.View = edit provider { show(edit app) })
   frame.text()

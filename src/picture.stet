@@ -1,0 +1,59 @@
+// The shape of a haircut on a given day. The screen paints this picture and requests are judged
+// from it, so the two can't disagree.
+import ./hair { Day, Haircut, Length, Lock, lock_count }
+import ./portrait { Part }
+import ./strokes { Pose }
+
+// A lock this long is too heavy to stand.
+pub const falling_length = 50
+
+// What shows at one point. Whatever is behind it isn't in the picture.
+pub type Pixel = bare(Part) | hair(Lock)
+
+pub type Picture { pub readonly pixels: List<Pixel>, poses: [Pose; lock_count] }
+
+// Each lock lies over those that come after it.
+const outermost_first: [Lock; lock_count] = [
+  :forelock,
+  :top,
+  :crown,
+  :fringe,
+  :temple,
+  :above_ear,
+  :behind_ear,
+  :back,
+  :nape,
+]
+
+fn choose_pose(length: Length, is_awkward: Bool, is_under_another: Bool) -> Pose {
+  if is_awkward { return :sprung }
+  if length >= falling_length { return :falling }
+  if is_under_another { :held_down } else { :standing }
+}
+
+pub fn Picture.of(haircut: Haircut, day: Day) -> Picture {
+  var picture = Picture {
+    pixels: portrait.parts.map(part => Pixel.bare(part)),
+    poses: [:standing; lock_count],
+  }
+
+  for lock in outermost_first {
+    length = haircut.length_on(day, lock)
+    pose = choose_pose(length, haircut.hair.is_awkward(lock, length), picture.lies_on_root(lock))
+    picture.poses[Int(lock)] = pose
+    for at in strokes.covered_by(lock, length, pose) {
+      // A cowlick springs up through whatever lies on it.
+      if picture.pixels[at] is :bare(_) or pose is :sprung { picture.pixels[at] = :hair(lock) }
+    }
+  }
+
+  picture
+}
+
+pub fn Picture.pose_of(self, lock: Lock) -> Pose { @poses[Int(lock)] }
+
+fn Picture.lies_on_root(self, lock: Lock) -> Bool {
+  @pixels[strokes.position(strokes.root(lock))] is :hair(other) and @pose_of(other) is :falling
+}
+
+pub fn Picture.shows(self, lock: Lock) -> Bool { @pixels.has(:hair(lock)) }

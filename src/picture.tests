@@ -1,0 +1,58 @@
+import ./hair { ChairLength, Hair }
+
+// Every lock is as short as it can be, but for those that are listed. The cowlick is at the crown.
+fn picture_of(lengths: [(Lock, ChairLength)], day: Day = 0) -> Picture {
+  var hair = Hair { lengths: [10; 9], growth: [2; 9], cowlick: :crown, awkward_length: 70 }
+  for (lock, length) in lengths { hair.lengths[Int(lock)] = length }
+  Picture.of(Haircut.uncut(hair), day)
+}
+
+fn rows_of(picture: Picture, lock: Lock) -> (Int, Int) {
+  first = picture.pixels.find(:hair(lock)) else panic("the lock is hidden")
+  last = picture.pixels.find_last_where(pixel => pixel == :hair(lock)) else panic("it's hidden")
+  (first / portrait.width, last / portrait.width)
+}
+
+expect Lock.all.all(lock => outermost_first.has(lock))
+
+test "a lock stands while it's short, and then falls" {
+  lock = each(Lock.all)
+  expect picture_of([(lock, 49)]).pose_of(lock) == :standing
+  expect picture_of([(lock, 50)]).pose_of(lock) == :falling
+}
+
+test "a standing lock grows upward, and a falling one downward" {
+  expect rows_of(picture_of([(:top, 40)]), :top).0 == rows_of(picture_of([(:top, 20)]), :top).0 - 2
+  expect rows_of(picture_of([(:nape, 80)]), :nape).1 == 30
+  expect rows_of(picture_of([(:nape, 80)], day: 10), :nape).1 == 32
+}
+
+test "a long lock falls over its short neighbor, holds it down and hides it" {
+  (upper, lower) =
+    each((Lock.forelock, Lock.fringe), (Lock.top, Lock.above_ear), (Lock.crown, Lock.back))
+  expect picture_of([(lower, 30)]).shows(lower)
+  picture = picture_of([(upper, 160), (lower, 30)])
+  expect picture.pose_of(lower) == :held_down and not picture.shows(lower)
+}
+
+test "a lock that's long enough shows below the one that lies on it" {
+  expect picture_of([(:crown, 120), (:back, 120)]).shows(:back)
+}
+
+test "only the cowlick springs up, and only at its awkward length" {
+  (lock, length) = (each(Lock.all), each(69, 70, 79, 80))
+  is_sprung = picture_of([(lock, length)]).pose_of(lock) is :sprung
+  expect is_sprung == (lock == :crown and length is 70 | 79)
+}
+
+test "a sprung cowlick rises above the rest" {
+  expect rows_of(picture_of([(:crown, 70), (:top, 160)]), :crown).0 == 2
+}
+
+test "any hair can be drawn on any day, and what stands can be seen" (hair: Hair, day: Day) {
+  picture = Picture.of(Haircut.uncut(hair), day)
+  expect picture.pixels.size == portrait.width * portrait.height
+  for lock in Lock.all {
+    if picture.pose_of(lock) is :standing | :sprung { expect picture.shows(lock) }
+  }
+}
