@@ -46,7 +46,7 @@ test "only the cowlick springs up, and only at its awkward length" {
 }
 
 test "a sprung cowlick rises above the rest" {
-  expect rows_of(picture_of([(:crown, 70), (:top, 160)]), :crown).0 == 2
+  expect rows_of(picture_of([(:crown, 70), (:top, 160)]), :crown).0 == 1
 }
 
 test "any hair can be drawn on any day, and what stands can be seen" (hair: Hair, day: Day) {

@@ -10,15 +10,15 @@ pub type Point = (Int, Int)
 
 // A lock lies along one of these paths as far as its length reaches. Each begins at its root.
 const fall_paths: List<List<Point>> = [
-  [(25, 10), (27, 13), (27, 19), (24, 24), (23, 30), (23, 45)],          // fringe
-  [(21, 8), (25, 9), (27, 13), (27, 19), (24, 24), (23, 30), (23, 45)],  // forelock
-  [(17, 8), (17, 11), (18, 15), (18, 20), (19, 26), (19, 45)],           // top
-  [(13, 9), (10, 11), (8, 15), (8, 19), (10, 24), (11, 30), (10, 45)],   // crown
-  [(8, 15), (8, 19), (10, 24), (11, 30), (10, 45)],                      // back
-  [(11, 22), (12, 26), (12, 30), (12, 45)],                              // nape
-  [(13, 14), (13, 19), (14, 25), (15, 30), (15, 45)],                    // behind the ear
-  [(18, 13), (18, 20), (19, 26), (19, 45)],                              // above the ear
-  [(22, 12), (23, 17), (22, 24), (21, 30), (21, 45)],                    // temple
+  [(25, 10), (27, 13), (27, 19), (24, 24), (23, 30), (23, 45)],           // fringe
+  [(21, 8), (25, 10), (27, 13), (27, 19), (24, 24), (23, 30), (23, 45)],  // forelock
+  [(17, 8), (17, 11), (18, 15), (18, 20), (19, 26), (19, 45)],            // top
+  [(13, 9), (10, 11), (8, 15), (8, 19), (10, 24), (11, 30), (10, 45)],    // crown
+  [(8, 15), (8, 19), (10, 24), (11, 30), (10, 45)],                       // back
+  [(11, 22), (12, 26), (12, 30), (12, 45)],                               // nape
+  [(13, 14), (13, 19), (14, 25), (15, 30), (15, 45)],                     // behind the ear
+  [(18, 13), (18, 20), (19, 26), (19, 45)],                               // above the ear
+  [(22, 12), (23, 17), (22, 24), (21, 30), (21, 45)],                     // temple
 ]
 
 // The direction in which a short lock stands.
@@ -35,7 +35,7 @@ pub table stand_direction(lock: Lock) -> Point {
 }
 
 // The hook of a sprung cowlick, from its root.
-const curl: List<Point> = [(0, 0), (-1, -3), (-1, -6), (1, -7), (3, -6), (3, -4)]
+const curl: List<Point> = [(0, 0), (1, -4), (0, -6), (-2, -7), (-4, -6), (-4, -5)]
 
 const millimeters_per_pixel = 10.0
 
@@ -59,11 +59,11 @@ pub fn covered_by(lock: Lock, length: Length, pose: Pose) -> List<Int> {
     :standing => {
       // Its first pixel is lost in the scalp, so it's given one more.
       (across, down) = stand_direction(lock)
-      stroke([(x, y), (x + across, y + down)], reach + 1.0, Brush { body: 1.6, tip: 0.6 })
+      stroke([(x, y), (x + across, y + down)], reach + 1.0, Brush { body: 1.6, tip: 0.75 })
     }
     :sprung => {
       path = curl.map(((across, down)) => (x + across, y + down))
-      stroke(path, F64.infinity(), Brush { body: 0.9, tip: 0.9 })
+      stroke(path, F64.infinity(), Brush { body: 1.0, tip: 1.0 })
     }
   }
 }
