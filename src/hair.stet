@@ -34,6 +34,8 @@ pub data Hair {
   cowlick: Lock,
   // The cowlick misbehaves from this length until it has grown by one snip.
   awkward_length: ChairLength,
+  // A lock that has gone white.
+  streak: Lock? = none,
 }
 
 pub fn Hair.length_of(self, lock: Lock) -> ChairLength { @lengths[Int(lock)] }

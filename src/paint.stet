@@ -11,6 +11,7 @@ pub const rows = height / 2
 // Colors are written as 0xRRGGBB.
 pub data Palette { backdrop: Int, clothes: Int, skin: Int, hair: Int }
 
+const white_hair = 0xd8d8e4
 const highlight = 0xff5fa2
 
 fn channel(color: Int, shift: Int) -> Int { (color >> shift) & 0xff }
@@ -50,16 +51,17 @@ table sheen(lock: Lock) -> Int {
   :forelock or :crown or :nape or :above_ear => 24
 }
 
-fn Palette.of_pixel(self, pixel: Pixel) -> Int {
+fn Palette.of_pixel(self, pixel: Pixel, streak: Lock?) -> Int {
   match pixel {
     :bare(part) => @of_part(part)
+    :hair(lock) if streak == lock => white_hair
     :hair(lock) => mix(@hair, 0xfff0d0, sheen(lock))
   }
 }
 
 // `marked` lists the positions of any pixels to highlight.
 pub fn draw(picture: Picture, palette: Palette, marked: [Int]) -> Frame {
-  var colors = picture.pixels.map(pixel => palette.of_pixel(pixel))
+  var colors = picture.pixels.map(pixel => palette.of_pixel(pixel, picture.streak))
   for at in marked { colors[at] = mix(palette.hair, highlight, 75) }
 
   var frame = Frame.new((columns, rows))

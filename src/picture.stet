@@ -10,7 +10,11 @@ pub const falling_length = 50
 // What shows at one point. Whatever is behind it isn't in the picture.
 pub type Pixel = bare(Part) | hair(Lock)
 
-pub type Picture { pub readonly pixels: List<Pixel>, poses: [Pose; lock_count] }
+pub type Picture {
+  pub readonly pixels: List<Pixel>,
+  pub readonly streak: Lock?,
+  poses: [Pose; lock_count],
+}
 
 // Each lock lies over those that come after it.
 const outermost_first: [Lock; lock_count] = [
@@ -34,6 +38,7 @@ fn choose_pose(length: Length, is_awkward: Bool, is_under_another: Bool) -> Pose
 pub fn Picture.of(haircut: Haircut, day: Day) -> Picture {
   var picture = Picture {
     pixels: portrait.parts.map(part => Pixel.bare(part)),
+    streak: haircut.hair.streak,
     poses: [:standing; lock_count],
   }
 

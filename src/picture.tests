@@ -1,11 +1,5 @@
-import ./hair { ChairLength, Hair }
-
-// Every lock is as short as it can be, but for those that are listed. The cowlick is at the crown.
-fn picture_of(lengths: [(Lock, ChairLength)], day: Day = 0) -> Picture {
-  var hair = Hair { lengths: [10; 9], growth: [2; 9], cowlick: :crown, awkward_length: 70 }
-  for (lock, length) in lengths { hair.lengths[Int(lock)] = length }
-  Picture.of(Haircut.uncut(hair), day)
-}
+import ./hair { Hair }
+import ./samples { picture_of }
 
 fn rows_of(picture: Picture, lock: Lock) -> (Int, Int) {
   first = picture.pixels.find(:hair(lock)) else panic("the lock is hidden")
