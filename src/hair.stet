@@ -81,6 +81,11 @@ pub fn Haircut.snip(edit self, lock: Lock) -> Bool {
   true
 }
 
+// Snips until the lock is no longer than `length`, or is as short as the scissors go.
+pub fn Haircut.trim_to(edit self, lock: Lock, length: Int) {
+  while @length_on(0, lock) > length and @snip(lock) {}
+}
+
 // Returns false if the lock hasn't been snipped.
 pub fn Haircut.take_back_snip(edit self, lock: Lock) -> Bool {
   claim @hair == old @hair

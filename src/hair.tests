@@ -26,3 +26,13 @@ test "only a snip that was made can be taken back" {
   expect haircut.take_back_snip(:top) and not haircut.take_back_snip(:top)
   expect haircut == Haircut.uncut(sample)
 }
+
+test "trimming to a length only ever snips" {
+  var haircut = Haircut.uncut(sample)
+  haircut.trim_to(:top, 45)
+  expect haircut.length_on(0, :top) == 40
+  haircut.trim_to(:top, 90)
+  expect haircut.length_on(0, :top) == 40
+  haircut.trim_to(:top, -5)
+  expect haircut.length_on(0, :top) == shortest
+}

@@ -2,8 +2,8 @@
 import extra/tui { Color, Frame, Style }
 import ./hair { Lock }
 import ./picture { Picture, Pixel }
-import ./portrait { Part, height, width }
-import ./strokes
+import ./portrait { Part, height, position, width }
+import ./strokes { Stencil }
 
 pub const columns = width
 pub const rows = height / 2
@@ -59,16 +59,19 @@ fn Palette.of_pixel(self, pixel: Pixel, streak: Lock?) -> Int {
   }
 }
 
-// `marked` lists the positions of any pixels to highlight.
-pub fn draw(picture: Picture, palette: Palette, marked: [Int]) -> Frame {
+pub fn draw(picture: Picture, palette: Palette, highlighted: Stencil? = none) -> Frame {
   var colors = picture.pixels.map(pixel => palette.of_pixel(pixel, picture.streak))
-  for at in marked { colors[at] = mix(palette.hair, highlight, 75) }
+  if highlighted is some(stencil) {
+    for at, is_covered in stencil {
+      if is_covered { colors[at] = mix(palette.hair, highlight, 75) }
+    }
+  }
 
   var frame = Frame.new((columns, rows))
   for row in 0..rows {
     for column in 0..columns {
-      upper = colors[strokes.position((column, 2 * row))]
-      lower = colors[strokes.position((column, 2 * row + 1))]
+      upper = colors[position(column, 2 * row)]
+      lower = colors[position(column, 2 * row + 1)]
       frame.put(column, row, "▀", Style {
         color: terminal_color(upper),
         background: terminal_color(lower),

@@ -19,5 +19,5 @@ expect mix(0x204060, 0xffffff, 0) == 0x204060 and mix(0x204060, 0x000000, 50) ==
 test "every pixel is painted in its own place" (hair: Hair, day: Day) {
   picture = Picture.of(Haircut.uncut(hair), day)
   expected = picture.pixels.map(pixel => terminal_color(sample.of_pixel(pixel, hair.streak)))
-  expect colors_in(draw(picture, sample, [])) == expected
+  expect colors_in(draw(picture, sample)) == expected
 }

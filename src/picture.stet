@@ -1,7 +1,8 @@
 // The shape of a haircut on a given day. The screen paints this picture and requests are judged
 // from it, so the two can't disagree.
+import arrays
 import ./hair { Day, Haircut, Length, Lock, lock_count }
-import ./portrait { Part }
+import ./portrait { Part, pixel_count }
 import ./strokes { Pose }
 
 // A lock this long is too heavy to stand.
@@ -11,7 +12,7 @@ pub const falling_length = 50
 pub type Pixel = bare(Part) | hair(Lock)
 
 pub type Picture {
-  pub readonly pixels: List<Pixel>,
+  pub readonly pixels: [Pixel; pixel_count],
   pub readonly streak: Lock?,
   poses: [Pose; lock_count],
 }
@@ -36,8 +37,11 @@ fn choose_pose(length: Length, is_awkward: Bool, is_under_another: Bool) -> Pose
 }
 
 pub fn Picture.of(haircut: Haircut, day: Day) -> Picture {
+  claim never panics
+  claim terminates
+
   var picture = Picture {
-    pixels: portrait.parts.map(part => Pixel.bare(part)),
+    pixels: arrays.map(portrait.parts, part => Pixel.bare(part)),
     streak: haircut.hair.streak,
     poses: [:standing; lock_count],
   }
@@ -46,7 +50,9 @@ pub fn Picture.of(haircut: Haircut, day: Day) -> Picture {
     length = haircut.length_on(day, lock)
     pose = choose_pose(length, haircut.hair.is_awkward(lock, length), picture.lies_on_root(lock))
     picture.poses[Int(lock)] = pose
-    for at in strokes.covered_by(lock, length, pose) {
+    for at, is_covered in strokes.covered_by(lock, length, pose) {
+      if not is_covered { continue }
+
       // A cowlick springs up through whatever lies on it.
       if picture.pixels[at] is :bare(_) or pose is :sprung { picture.pixels[at] = :hair(lock) }
     }
@@ -58,7 +64,7 @@ pub fn Picture.of(haircut: Haircut, day: Day) -> Picture {
 pub fn Picture.pose_of(self, lock: Lock) -> Pose { @poses[Int(lock)] }
 
 fn Picture.lies_on_root(self, lock: Lock) -> Bool {
-  @pixels[strokes.position(strokes.root(lock))] is :hair(other) and @pose_of(other) is :falling
+  @pixels[strokes.root_position(lock)] is :hair(other) and @pose_of(other) is :falling
 }
 
 pub fn Picture.shows(self, lock: Lock) -> Bool { @pixels.has(:hair(lock)) }

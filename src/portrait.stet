@@ -2,6 +2,13 @@
 
 pub const width = 38
 pub const height = 38
+pub const pixel_count = width * height
+
+pub type Column = Int where 0 <= it < width
+pub type Row = Int where 0 <= it < height
+
+// Pixels are listed row by row, from the top left.
+pub fn position(column: Column, row: Row) -> Int { row * width + column }
 
 pub table Part | letter: u8 {
   air          | '.'
@@ -60,14 +67,15 @@ const drawing = """
   ..ggggggggggggggggggggggggggggg.......
   """
 
-fn read_drawing() -> List<Part> {
-  letters = drawing.bytes.filter(letter => letter != '\n')
-  letters.map(letter => {
-    Part.all.first_where(part => part.letter == letter) else panic("the drawing has a stray letter")
-  })
+fn read_drawing() -> [Part; pixel_count] {
+  var pixels = [Part.air; pixel_count]
+  for at, letter in drawing.bytes.filter(letter => letter != '\n') {
+    pixels[at] = Part.all.first_where(part => part.letter == letter) else panic("a stray letter")
+  }
+
+  pixels
 }
 
-// The pixels, row by row from the top left.
-pub const parts: List<Part> = read_drawing()
+pub const parts: [Part; pixel_count] = read_drawing()
 
 expect drawing.lines().size == height and drawing.lines().all(line => line.size == width)

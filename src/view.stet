@@ -62,7 +62,7 @@ fn draw_game(app: App) -> Frame {
 
 fn draw_head(app: App, picture: Picture) -> Frame {
   palette = Palette { backdrop: 0xa8d8d8, clothes: 0x2050a0, skin: 0xf0c8a0, hair: 0x8a5020 }
-  if not app.is_in_chair() { return paint.draw(picture, palette, []) }
+  if not app.is_in_chair() { return paint.draw(picture, palette) }
 
   // The lock in the barber's hand shows through any that lie on it. That's only so in the chair,
   // where nothing is judged.
