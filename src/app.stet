@@ -1,22 +1,40 @@
 // The state of a game, and what the player can do to it. This module knows nothing about the
 // screen.
-import ./hair { Day, Hair, Haircut, Lock, last_day, lock_count }
+import ./booking { Booking, all_met }
+import ./customer { Customer, Number }
+import ./hair { Day, Haircut, Lock, lock_count }
+import ./picture { Picture }
+import ./request { Request }
 
 // Why the last key did nothing.
 pub table Refusal | message: Str {
   not_in_chair    | "You can only cut in the chair. Press r to rewind."
   too_short       | "That lock is as short as the scissors go."
   not_snipped     | "That lock is as long as it was when it came in."
+  not_finished    | "This customer isn't happy yet."
 }
 
+// What the player has seen of a request. It's `outdated` if the hair has been recut since.
+pub type Verdict = unseen | current(is_met: Bool) | outdated(was_met: Bool)
+
 pub type App {
+  pub readonly seed: Int,
+  pub readonly number: Number,
+  pub readonly customer: Customer,
   pub readonly haircut: Haircut,
   pub readonly day: Day = 0,
   pub readonly selected: Lock = :fringe,
   pub readonly refusal: Refusal? = none,
+  // The haircut that each day was last seen with.
+  seen: Map<Day, Haircut> = Map(),
 }
+  // The player cuts the same hair that the requests came from.
+  claim @haircut.hair == @customer.solution.hair
 
-pub fn App.new(hair: Hair) -> App { App { haircut: Haircut.uncut(hair) } }
+pub fn App.new(seed: Int, number: Number) -> App {
+  customer = Customer.new(seed, number)
+  App { seed, number, customer, haircut: Haircut.uncut(customer.hair()) }
+}
 
 pub fn App.is_in_chair(self) -> Bool { @day == 0 }
 
@@ -58,13 +76,14 @@ pub fn App.take_back_snip(edit self) {
 
 fn App.go_to(edit self, day: Day) {
   @day = day
+  @seen[day] = @haircut
   @refusal = none
 }
 
 pub fn App.step_forward(edit self) {
   claim @haircut == old @haircut
 
-  if @day < last_day { @go_to(@day + 1) }
+  if @day < @customer.last_day() { @go_to(@day + 1) }
 }
 
 pub fn App.step_back(edit self) {
@@ -77,4 +96,39 @@ pub fn App.rewind(edit self) {
   claim @haircut == old @haircut and @day == 0
 
   @go_to(0)
+}
+
+pub fn App.todays_booking(self) -> Booking? {
+  @customer.bookings.first_where(booking => booking.day == @day)
+}
+
+pub fn App.verdict(self, booking: Booking, request: Request) -> Verdict {
+  claim if result is :current(is_met) {
+    is_met == request.is_met_by(Picture.of(@haircut, booking.day))
+  }
+
+  tried = @seen.get(booking.day) else return :unseen
+  is_met = request.is_met_by(Picture.of(tried, booking.day))
+  if tried == @haircut { :current(is_met) } else { :outdated(is_met) }
+}
+
+fn App.has_seen_every_booking(self) -> Bool {
+  @customer.bookings.all(booking => @seen.get(booking.day) == @haircut)
+}
+
+pub fn App.is_delighted(self) -> Bool {
+  // Nobody leaves happy and is then let down on the day.
+  claim if result {
+    every booking in @customer.bookings {
+      every request in booking.requests { request.is_met_by(Picture.of(@haircut, booking.day)) }
+    }
+  }
+
+  @has_seen_every_booking() and all_met(@customer.bookings, @haircut)
+}
+
+pub fn App.call_next_customer(edit self) {
+  claim (@number != old @number) == (old self).is_delighted()
+
+  if @is_delighted() { self = App.new(@seed, @number + 1) } else { @refusal = :not_finished }
 }

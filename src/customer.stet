@@ -17,6 +17,10 @@ pub type Customer { pub readonly solution: Haircut, pub readonly bookings: List<
 
 pub fn Customer.hair(self) -> Hair { @solution.hair }
 
+pub fn Customer.last_day(self) -> Day {
+  @bookings.last()?.day else panic("a customer has bookings")
+}
+
 // What to book: one of these occasions, on one of these days.
 type Slot { occasions: List<Occasion>, earliest: Day, latest: Day }
 

@@ -7,11 +7,18 @@ import screen_io { ScreenIo }
 import terminal
 import extra/term_ui as ui
 import ./app { App }
-import ./hair { Hair }
 import ./view
 
 // A barber's puzzle: give one haircut that suits several coming occasions.
-data Options is cli.Cli {}
+data Options is cli.Cli {
+  seed: Int?,                   // which customers come in, at random if it's left out
+  customer: FirstCustomer = 1,  // which of them to start with
+}
+
+type FirstCustomer = u32 where it >= 1
+
+// A seed that's picked at random is short enough to note down.
+const random_seeds = 100_000
 
 // How long the program has to finish after a signal such as SIGTERM.
 const time_to_stop = 5s
@@ -30,8 +37,8 @@ fn run_on_screen(edit app: App) -> ui.Ending {
 }
 
 fn main() -> u8 {
-  _ = cli.read<Options>("haircut") catch e { return cli.report(e) }
-  var app = App.new(Hair { lengths: [100; 9], growth: [2; 9], cowlick: :crown, awkward_length: 70 })
+  options = cli.read<Options>("haircut") catch e { return cli.report(e) }
+  var app = App.new(options.seed else Random.below(random_seeds), options.customer)
   ending = run_on_screen(edit app) catch e {
     return io.report(1, "haircut: can't use the terminal: {e}")
   }

@@ -1,7 +1,8 @@
 // What the screen shows, and what each key does.
 import extra/term_ui as ui
 import extra/tui { Frame, Style }
-import ./app { App }
+import ./app { App, Verdict }
+import ./booking { Booking }
 import ./hair { Lock }
 import ./paint { Palette }
 import ./picture { Picture }
@@ -12,12 +13,15 @@ const screen_rows = 24
 
 // Where the parts of the screen begin.
 const panel_left = paint.columns + 1
+const bookings_top = 1
 const locks_top = 16
-const status_top = 22
+const status_top = 21
 
 const plain = Style {}
 const muted = Style { dim: true }
 const strong = Style { bold: true }
+const good = Style { color: :green, bold: true }
+const bad = Style { color: :red, bold: true }
 const warning = Style { color: :yellow, bold: true }
 
 // This runs again after every key or timer, so change the state only inside a handler.
@@ -47,6 +51,7 @@ fn handle_keys(edit app: App) {
   if ui.is_pressed(:right) { app.step_forward() }
   if ui.is_pressed(:left) { app.step_back() }
   if ui.is_pressed(:char('r')) { app.rewind() }
+  if ui.is_pressed(:char('n')) { app.call_next_customer() }
   if ui.is_pressed(:char('q')) { ui.quit() }
 }
 
@@ -55,8 +60,14 @@ fn draw_game(app: App) -> Frame {
   var frame = Frame.new((screen_columns, screen_rows))
   frame.put(0, 0, if app.is_in_chair() { "In the chair" } else { "Day {app.day}" }, strong)
   frame.put_frame(0, 1, draw_head(app, picture))
+  draw_bookings(edit frame, app)
   draw_locks(edit frame, app, picture)
-  if app.refusal is some(refusal) { frame.put(0, status_top, refusal.message, warning) }
+  if app.refusal is some(refusal) {
+    frame.put(0, status_top, refusal.message, warning)
+  } else if app.is_delighted() {
+    frame.put(0, status_top, "Perfect! Press n for the next customer.", good)
+  }
+
   frame
 }
 
@@ -72,6 +83,37 @@ fn draw_head(app: App, picture: Picture) -> Frame {
     palette,
     strokes.covered_by(app.selected, length, picture.pose_of(app.selected)),
   )
+}
+
+table mark(verdict: Verdict) -> (Str, Style) {
+  :unseen          => ("·", muted)
+  :current(true)   => ("✓", good)
+  :current(false)  => ("✗", bad)
+  :outdated(true)  => ("(✓)", muted)
+  :outdated(false) => ("(✗)", muted)
+}
+
+fn heading(booking: Booking) -> Text {
+  "Day {booking.day}: {booking.occasion.title}, {booking.occasion.look}"
+}
+
+fn draw_bookings(edit frame: Frame, app: App) {
+  var row = bookings_top
+  for booking in app.customer.bookings {
+    frame.put(panel_left, row, heading(booking), Style {
+      bold: true,
+      reverse: booking.day == app.day,
+    })
+
+    for request in booking.requests {
+      row += 1
+      (sign, style) = mark(app.verdict(booking, request))
+      frame.put(panel_left + 1 - sign.char_count() / 2, row, sign, style)
+      frame.put(panel_left + 4, row, request.wording, plain)
+    }
+
+    row += 2
+  }
 }
 
 table describe(pose: Pose) -> Str {
@@ -90,9 +132,7 @@ table symbol(pose: Pose) -> Str {
 
 // Draws a table with a column for each lock, and a line about the one that's selected.
 fn draw_locks(edit frame: Frame, app: App, picture: Picture) {
-  for row, heading in ["lock", "mm", "a day"] {
-    frame.put(panel_left, locks_top + row, heading, muted)
-  }
+  for row, title in ["lock", "mm", "a day"] { frame.put(panel_left, locks_top + row, title, muted) }
 
   for lock in Lock.all {
     cells = [

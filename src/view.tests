@@ -1,54 +1,88 @@
 // A Session runs the view with no terminal.
-import ./hair { Hair }
 
 const up = "\x1b[A"
 const down = "\x1b[B"
 const right = "\x1b[C"
 const left = "\x1b[D"
 
-fn new_game() -> App {
-  App.new(Hair { lengths: [100; 9], growth: [2; 9], cowlick: :crown, awkward_length: 70 })
-}
-
 fn render(edit session: ui.Session, edit app: App) -> Frame {
   session.render((edit provider) => with ui.View = edit provider { show(edit app) })
 }
 
+fn play(edit app: App, keys: Str) -> Frame {
+  var session = ui.Session.new((80, 24))
+  session.send_keys(keys)
+  render(edit session, edit app)
+}
+
+// This customer's locks are 160, 100, 140, 140, 90, 150, 160, 130 and 140 mm long. The first two
+// grow by 3 and 4 a day, and the second is a cowlick at 60.
+fn first_game() -> App { App.new(1, 1) }
+
 // Returns the text on the screen after these keys are typed.
 fn screen_after(keys: Str) -> Text {
-  var app = new_game(), session = ui.Session.new((80, 24))
-  session.send_keys(keys)
-  render(edit session, edit app).text()
+  var app = first_game()
+  play(edit app, keys).text()
+}
+
+fn keys_for_solution(app: App) -> Text {
+  Lock.all
+    .map(lock => "{Int(lock) + 1}" + " ".repeat(app.customer.solution.snips_of(lock)))
+    .join("")
 }
 
 test "Space snips the lock that a digit or an arrow picked" {
-  expect screen_after(" 3  ").contains(" 90 100  80 100")
-  expect screen_after("{down} {up}{up} ").contains("100  90 100 100 100 100 100 100  90")
+  expect screen_after(" 3  ").contains("150 100 120 140")
+  expect screen_after("{down} {up}{up} ").contains("160  90 140 140  90 150 160 130 130")
 }
 
 test "u takes a snip back" {
-  expect screen_after("  u").contains(" 90 100")
+  expect screen_after("  u").contains("150 100")
   expect screen_after("u").contains("as long as it was")
 }
 
 test "the arrows step through the days, and r rewinds with the haircut kept" {
-  expect screen_after(" {right}{right}{right}{left}").contains(" 94 104")
+  expect screen_after(" {right}{right}{right}{left}").contains("156 108")
   expect screen_after(" {right}r{left}") == screen_after(" ")
+}
+
+test "the days end at the last occasion" {
+  expect screen_after(right.repeat(31)) == screen_after(right.repeat(30))
 }
 
 test "nothing can be cut or put back after the day in the chair" {
   screen = screen_after(" {right}{each(" ", "u")}")
-  expect screen.contains(" 92 102") and screen.contains("only cut in the chair")
+  expect screen.contains("153 104") and screen.contains("only cut in the chair")
 }
 
 test "the screen says how the selected lock lies" {
   expect screen_after("").contains("fringe: falls")
-  expect screen_after("4   ").contains("crown: the cowlick has sprung!")
+  expect screen_after("2    ").contains("forelock: the cowlick has sprung!")
   expect screen_after("5      ").contains("back: held down")
-  expect screen_after("4      ").contains("crown: stands up")
+  expect screen_after("2      ").contains("forelock: stands up")
 }
 
 test "a small terminal asks for more room" {
-  var app = new_game(), session = ui.Session.new(each((79, 24), (80, 23), (30, 2)))
+  var app = first_game(), session = ui.Session.new(each((79, 24), (80, 23), (30, 2)))
   expect render(edit session, edit app).text().contains("Please enlarge to 80x24.")
+}
+
+test "a request is marked once its day is seen, and the mark is put in brackets by a recut" {
+  expect screen_after(right.repeat(6)).contains(" ·  Hair off the collar")
+  week = right.repeat(7)
+  expect screen_after(week).contains(" ✗  Hair off the collar")
+  expect screen_after("{week}r").contains(" ✗  Hair off the collar")
+  expect screen_after("{week}r ").contains("(✗) Hair off the collar")
+}
+
+test "every customer can be delighted from the keyboard, and then the next comes in" {
+  set_time_limit(120s)
+  var app = App.new(each(0..3), 1)
+  for number in 1..=6 {
+    _ = play(edit app, keys_for_solution(app) + right.repeat(app.customer.last_day() - 1))
+    expect play(edit app, "n").text().contains("isn't happy yet") and app.number == number
+    expect play(edit app, right).text().contains("Press n for the next customer")
+    _ = play(edit app, "n")
+    expect app.number == number + 1 and app.is_in_chair() and not app.is_delighted()
+  }
 }

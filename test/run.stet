@@ -30,8 +30,8 @@ fn main() {
   terminal = Exec.stream(child, :input) else panic("it has no terminal")
   var screen = tui.Pane.new(80, 24, 0)
   wait_for(terminal, edit screen, "In the chair")
-  terminal.add(" ".bytes)
-  wait_for(terminal, edit screen, " 90 100")
+  terminal.add("u".bytes)
+  wait_for(terminal, edit screen, "as long as it was")
   terminal.add("q".bytes)
 
   // Read to the end, since it can't end while the terminal's buffer is full.
