@@ -2,7 +2,7 @@
 import extra/tui { Color, Frame, Style }
 import ./hair { Lock }
 import ./picture { Picture, Pixel }
-import ./portrait { Part, height, position, width }
+import ./portrait { Column, Part, Row, height, position, width }
 import ./strokes { Stencil }
 
 pub const columns = width
@@ -80,4 +80,14 @@ pub fn draw(picture: Picture, palette: Palette, highlighted: Stencil? = none) ->
   }
 
   frame
+}
+
+// Writes over the cell that holds this pixel.
+pub fn label(edit frame: Frame, column: Column, row: Row, text: Str, palette: Palette) {
+  background = terminal_color(palette.of_part(:scalp))
+  frame.put(column, row / 2, text, Style {
+    color: terminal_color(0xffffff),
+    background,
+    bold: true,
+  })
 }

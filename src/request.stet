@@ -6,16 +6,17 @@ import ./portrait { Part }
 // An occasion has at most one request about each of these.
 pub type Topic = front | ear | back | outline | cowlick | streak
 
+// `wording` finishes the sentence "I asked for".
 pub table Request | topic: Topic | wording: Str {
   brow_clear      | :front       | "Hair clear of the eyebrow"
-  brow_grazed     | :front       | "On the eyebrow but not the eye"
+  brow_grazed     | :front       | "Hair on the eyebrow, not the eye"
   eye_clear       | :front       | "Hair out of the eye"
   eye_hidden      | :front       | "The eye completely hidden"
   ear_clear       | :ear         | "The whole ear showing"
   ear_peeking     | :ear         | "The ear just partly covered"
   ear_hidden      | :ear         | "The ear completely hidden"
   off_collar      | :back        | "Hair off the collar"
-  on_collar       | :back        | "On the collar but no lower"
+  on_collar       | :back        | "Hair on the collar but no lower"
   past_collar     | :back        | "Hair down past the collar"
   smooth          | :outline     | "Nothing sticking up"
   one_tuft        | :outline     | "Exactly one lock sticking up"

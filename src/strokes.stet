@@ -11,7 +11,7 @@ pub type Stencil = [Bool; pixel_count]
 // A column and a row, which may be outside the portrait.
 type Point = (Int, Int)
 
-table root(lock: Lock) -> (Column, Row) {
+pub table root(lock: Lock) -> (Column, Row) {
   :fringe     => (25, 10)
   :forelock   => (21, 8)
   :top        => (17, 8)

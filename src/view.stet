@@ -3,9 +3,11 @@ import extra/term_ui as ui
 import extra/tui { Frame, Style }
 import ./app { App, Verdict }
 import ./booking { Booking }
-import ./hair { Lock }
-import ./paint { Palette }
+import ./hair { Day, Hair, Lock, snip_length }
+import ./looks
+import ./paint
 import ./picture { Picture }
+import ./speech
 import ./strokes { Pose }
 
 const screen_columns = 80
@@ -15,11 +17,16 @@ const screen_rows = 24
 const panel_left = paint.columns + 1
 const bookings_top = 1
 const locks_top = 16
+const timeline_left = 13
+const timeline_top = 20
 const status_top = 21
+const keys_top = 22
 
 const plain = Style {}
 const muted = Style { dim: true }
 const strong = Style { bold: true }
+const accent = Style { color: :cyan, bold: true }
+const selection = Style { color: :magenta, bold: true }
 const good = Style { color: :green, bold: true }
 const bad = Style { color: :red, bold: true }
 const warning = Style { color: :yellow, bold: true }
@@ -41,7 +48,7 @@ pub fn show(edit app: App) {
 
 fn handle_keys(edit app: App) {
   for lock in Lock.all {
-    if ui.is_pressed(:char(Char(u8(Int('1') + Int(lock))))) { app.select(lock) }
+    if ui.is_pressed(:char(Char(u8(Int('0') + number_of(lock))))) { app.select(lock) }
   }
 
   if ui.is_pressed(:down) { app.select_next() }
@@ -58,31 +65,86 @@ fn handle_keys(edit app: App) {
 fn draw_game(app: App) -> Frame {
   picture = Picture.of(app.haircut, app.day)
   var frame = Frame.new((screen_columns, screen_rows))
-  frame.put(0, 0, if app.is_in_chair() { "In the chair" } else { "Day {app.day}" }, strong)
+  draw_title(edit frame, app)
   frame.put_frame(0, 1, draw_head(app, picture))
   draw_bookings(edit frame, app)
   draw_locks(edit frame, app, picture)
-  if app.refusal is some(refusal) {
-    frame.put(0, status_top, refusal.message, warning)
-  } else if app.is_delighted() {
-    frame.put(0, status_top, "Perfect! Press n for the next customer.", good)
-  }
-
+  draw_timeline(edit frame, app)
+  draw_status(edit frame, app)
+  draw_keys(edit frame)
   frame
 }
 
+fn draw_title(edit frame: Frame, app: App) {
+  frame.put(0, 0, "A Haircut for Later", strong)
+  label = "customer {app.number}, seed {app.seed}"
+  frame.put(screen_columns - label.size, 0, label, muted)
+}
+
+fn draw_timeline(edit frame: Frame, app: App) {
+  frame.put(
+    0,
+    timeline_top,
+    if app.is_in_chair() { "In the chair" } else { "Day {app.day}" },
+    strong,
+  )
+
+  today = timeline_column(app, app.day)
+  frame.put(timeline_left, timeline_top, "─".repeat(screen_columns - timeline_left), muted)
+  frame.put(timeline_left, timeline_top, "━".repeat(today - timeline_left), accent)
+  frame.put(today, timeline_top, "●", accent)
+  for booking in app.customer.bookings {
+    style = if booking.day == app.day { accent } else { plain }
+    frame.put(timeline_column(app, booking.day), timeline_top, "◆", style)
+  }
+}
+
+fn timeline_column(app: App, day: Day) -> Int {
+  timeline_left + day * (screen_columns - 1 - timeline_left) / app.customer.last_day()
+}
+
+fn draw_status(edit frame: Frame, app: App) {
+  if app.refusal is some(refusal) { return frame.put(0, status_top, refusal.message, warning) }
+  words = speech.line(app) else return
+  quote = "{looks.name(app.seed, app.number)}: {words}"
+  if app.is_delighted() {
+    frame.put(0, status_top, "{quote} Press n for the next customer.", good)
+  } else {
+    frame.put(0, status_top, quote, Style { italic: true })
+  }
+}
+
+const key_rows: List<List<(Text, Text)>> = [
+  [("↑↓ 1-9", "pick a lock"), ("Space", "snip 10 mm"), ("u", "take a snip back")],
+  [("←→", "step a day"), ("r", "rewind to the chair"), ("q", "quit")],
+]
+
+fn draw_keys(edit frame: Frame) {
+  for row, keys in key_rows {
+    var column = 0
+    for (key, action) in keys {
+      frame.put(column, keys_top + row, key, accent)
+      frame.put(column + key.char_count() + 1, keys_top + row, action, muted)
+      column += key.char_count() + action.size + 4
+    }
+  }
+}
+
 fn draw_head(app: App, picture: Picture) -> Frame {
-  palette = Palette { backdrop: 0xa8d8d8, clothes: 0x2050a0, skin: 0xf0c8a0, hair: 0x8a5020 }
+  palette = looks.palette(app.seed, app.number, app.is_in_chair(), app.todays_booking()?.occasion)
   if not app.is_in_chair() { return paint.draw(picture, palette) }
 
   // The lock in the barber's hand shows through any that lie on it. That's only so in the chair,
   // where nothing is judged.
   length = app.haircut.length_on(0, app.selected)
-  paint.draw(
-    picture,
-    palette,
-    strokes.covered_by(app.selected, length, picture.pose_of(app.selected)),
-  )
+  in_hand = strokes.covered_by(app.selected, length, picture.pose_of(app.selected))
+  var frame = paint.draw(picture, palette, in_hand)
+  for lock in Lock.all {
+    (column, row) = strokes.root(lock)
+    paint.label(edit frame, column, row, "{number_of(lock)}", palette)
+  }
+
+  frame
 }
 
 table mark(verdict: Verdict) -> (Str, Style) {
@@ -130,13 +192,13 @@ table symbol(pose: Pose) -> Str {
   :sprung    => "?"
 }
 
-// Draws a table with a column for each lock, and a line about the one that's selected.
+// Draws a table with a column for each lock, with a line about the selected one above it.
 fn draw_locks(edit frame: Frame, app: App, picture: Picture) {
   for row, title in ["lock", "mm", "a day"] { frame.put(panel_left, locks_top + row, title, muted) }
 
   for lock in Lock.all {
     cells = [
-      "{symbol(picture.pose_of(lock))}{Int(lock) + 1}",
+      "{symbol(picture.pose_of(lock))}{number_of(lock)}",
       "{app.haircut.length_on(app.day, lock)}",
       "+{app.haircut.hair.growth_of(lock)}",
     ]
@@ -147,5 +209,14 @@ fn draw_locks(edit frame: Frame, app: App, picture: Picture) {
   }
 
   about = "{app.selected.title}: {describe(picture.pose_of(app.selected))}"
-  frame.put(panel_left, locks_top + 3, about, plain)
+  frame.put(panel_left, locks_top - 1, about, selection)
+  frame.put(panel_left, locks_top + 3, quirks(app.haircut.hair), muted)
 }
+
+fn quirks(hair: Hair) -> Text {
+  (from, to) = (hair.awkward_length, hair.awkward_length + snip_length - 1)
+  cowlick = "{number_of(hair.cowlick)} is a cowlick at {from}-{to} mm"
+  if hair.streak is some(lock) { "{cowlick}, {number_of(lock)} is white" } else { cowlick }
+}
+
+fn number_of(lock: Lock) -> Int { Int(lock) + 1 }
