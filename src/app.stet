@@ -25,6 +25,8 @@ pub type App {
   pub readonly day: Day = 0,
   pub readonly selected: Lock = :fringe,
   pub readonly refusal: Refusal? = none,
+  // Whether the days are passing by themselves, until the next occasion.
+  pub readonly is_running: Bool = false,
   // The haircut that each day was last seen with.
   seen: Map<Day, Haircut> = Map(),
 }
@@ -77,6 +79,7 @@ pub fn App.take_back_snip(edit self) {
 fn App.go_to(edit self, day: Day) {
   @day = day
   @seen[day] = @haircut
+  @is_running = false
   @refusal = none
 }
 
@@ -96,6 +99,27 @@ pub fn App.rewind(edit self) {
   claim @haircut == old @haircut and @day == 0
 
   @go_to(0)
+}
+
+// Takes one step of a run, which stops at the next occasion.
+pub fn App.run_one_day(edit self) {
+  claim @haircut == old @haircut
+
+  @step_forward()
+  @is_running = @todays_booking() is none
+}
+
+// Starts a run, or skips to the end of one. After the last occasion it goes back to the chair.
+pub fn App.go_on(edit self) {
+  claim @haircut == old @haircut
+
+  if @day == @customer.last_day() { return @rewind() }
+  if not @is_running { return @run_one_day() }
+  while @is_running {
+    invariant @haircut == old @haircut
+
+    @run_one_day()
+  }
 }
 
 pub fn App.todays_booking(self) -> Booking? {

@@ -13,6 +13,9 @@ import ./strokes { Pose }
 const screen_columns = 80
 const screen_rows = 24
 
+// How long a day lasts while the days run by themselves.
+const day_time = 80ms
+
 // Where the parts of the screen begin.
 const panel_left = paint.columns + 1
 const bookings_top = 1
@@ -43,6 +46,7 @@ pub fn show(edit app: App) {
     }
   })
 
+  if app.is_running and ui.every("growth", day_time) { app.run_one_day() }
   handle_keys(edit app)
 }
 
@@ -57,6 +61,7 @@ fn handle_keys(edit app: App) {
   if ui.is_pressed(:char('u')) { app.take_back_snip() }
   if ui.is_pressed(:right) { app.step_forward() }
   if ui.is_pressed(:left) { app.step_back() }
+  if ui.is_pressed(:enter) { app.go_on() }
   if ui.is_pressed(:char('r')) { app.rewind() }
   if ui.is_pressed(:char('n')) { app.call_next_customer() }
   if ui.is_pressed(:char('q')) { ui.quit() }
@@ -116,7 +121,7 @@ fn draw_status(edit frame: Frame, app: App) {
 
 const key_rows: List<List<(Text, Text)>> = [
   [("↑↓ 1-9", "pick a lock"), ("Space", "snip 10 mm"), ("u", "take a snip back")],
-  [("←→", "step a day"), ("r", "rewind to the chair"), ("q", "quit")],
+  [("←→", "step a day"), ("Enter", "next occasion"), ("r", "rewind to the chair"), ("q", "quit")],
 ]
 
 fn draw_keys(edit frame: Frame) {

@@ -98,3 +98,22 @@ test "the timeline shows today and the occasions" {
   expect screen_after("").contains("In the chair ●──────────────◆──")
   expect screen_after(right.repeat(8)).contains("Day 8        ━━━━━━━━━━━━━━━◆━●──")
 }
+
+test "Enter lets the days run until the next occasion, unless an arrow or r stops them" {
+  (stop, last_day) = each(("", 7), (right, 4), (left, 2), ("r", 0))
+  var app = first_game(), session = ui.Session.new((80, 24))
+  session.send_keys("\r")
+  for beat in 0..20 {
+    if beat == 3 { session.send_keys(stop) } else if beat > 0 { session.advance(day_time) }
+    _ = render(edit session, edit app)
+    if beat < 3 { expect app.day == beat + 1 }
+  }
+
+  expect app.day == last_day and not app.is_running
+}
+
+test "a second Enter skips to the occasion, and one after the last goes back to the chair" {
+  expect screen_after("\r\r") == screen_after(right.repeat(7))
+  expect screen_after("\r\r\r\r") == screen_after(right.repeat(30))
+  expect screen_after("\r\r\r\r\r") == screen_after(right.repeat(30) + "r")
+}
