@@ -2,7 +2,7 @@
 // screen.
 import ./booking { Booking, all_met }
 import ./customer { Customer, Number }
-import ./hair { Day, Haircut, Lock, lock_count }
+import ./hair { Day, Haircut, Length, Lock, lock_count }
 import ./picture { Picture }
 import ./request { Request }
 
@@ -25,6 +25,8 @@ pub type App {
   pub readonly day: Day = 0,
   pub readonly selected: Lock = :fringe,
   pub readonly refusal: Refusal? = none,
+  // The locks for which the player has asked to see a length that works.
+  pub readonly hinted: Set<Lock> = Set(),
   // Whether the days are passing by themselves, until the next occasion.
   pub readonly is_running: Bool = false,
   // The haircut that each day was last seen with.
@@ -74,6 +76,16 @@ pub fn App.take_back_snip(edit self) {
   } else {
     :not_snipped
   }
+}
+
+pub fn App.ask_for_hint(edit self) {
+  @hinted.add(@selected)
+  @refusal = none
+}
+
+// Hints all come from one haircut, so together they always work.
+pub fn App.hint(self, lock: Lock) -> Length? {
+  if @hinted.has(lock) { @customer.solution.length_on(0, lock) } else { none }
 }
 
 fn App.go_to(edit self, day: Day) {

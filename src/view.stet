@@ -59,6 +59,7 @@ fn handle_keys(edit app: App) {
   if ui.is_pressed(:up) { app.select_previous() }
   if ui.is_pressed(:char(' ')) { app.snip() }
   if ui.is_pressed(:char('u')) { app.take_back_snip() }
+  if ui.is_pressed(:char('h')) { app.ask_for_hint() }
   if ui.is_pressed(:right) { app.step_forward() }
   if ui.is_pressed(:left) { app.step_back() }
   if ui.is_pressed(:enter) { app.go_on() }
@@ -120,7 +121,7 @@ fn draw_status(edit frame: Frame, app: App) {
 }
 
 const key_rows: List<List<(Text, Text)>> = [
-  [("↑↓ 1-9", "pick a lock"), ("Space", "snip 10 mm"), ("u", "take a snip back")],
+  [("↑↓ 1-9", "pick a lock"), ("Space", "snip 10 mm"), ("u", "take a snip back"), ("h", "hint")],
   [("←→", "step a day"), ("Enter", "next occasion"), ("r", "rewind to the chair"), ("q", "quit")],
 ]
 
@@ -186,8 +187,8 @@ fn draw_bookings(edit frame: Frame, app: App) {
 table describe(pose: Pose) -> Str {
   :standing  => "stands up"
   :falling   => "falls"
-  :held_down => "held down by longer hair"
-  :sprung    => "the cowlick has sprung!"
+  :held_down => "held down"
+  :sprung    => "sprung up!"
 }
 
 table symbol(pose: Pose) -> Str {
@@ -213,7 +214,8 @@ fn draw_locks(edit frame: Frame, app: App, picture: Picture) {
     }
   }
 
-  about = "{app.selected.title}: {describe(picture.pose_of(app.selected))}"
+  var about = "{app.selected.title}: {describe(picture.pose_of(app.selected))}"
+  if app.hint(app.selected) is some(length) { about.add(" (cut to {length})") }
   frame.put(panel_left, locks_top - 1, about, selection)
   frame.put(panel_left, locks_top + 3, quirks(app.haircut.hair), muted)
 }

@@ -57,7 +57,7 @@ test "nothing can be cut or put back after the day in the chair" {
 
 test "the screen says how the selected lock lies" {
   expect screen_after("").contains("fringe: falls")
-  expect screen_after("2    ").contains("forelock: the cowlick has sprung!")
+  expect screen_after("2    ").contains("forelock: sprung up!")
   expect screen_after("5      ").contains("back: held down")
   expect screen_after("2      ").contains("forelock: stands up")
 }
@@ -116,4 +116,11 @@ test "a second Enter skips to the occasion, and one after the last goes back to 
   expect screen_after("\r\r") == screen_after(right.repeat(7))
   expect screen_after("\r\r\r\r") == screen_after(right.repeat(30))
   expect screen_after("\r\r\r\r\r") == screen_after(right.repeat(30) + "r")
+}
+
+test "h gives a length for the selected lock alone, and cuts nothing" {
+  expect screen_after("h").contains("fringe: falls (cut to 30)")
+  expect screen_after("h").contains("160 100")
+  expect not screen_after("h2").contains("cut to")
+  expect screen_after("h21") == screen_after("h")
 }
