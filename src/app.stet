@@ -25,6 +25,7 @@ pub type App {
   pub readonly day: Day = 0,
   pub readonly selected: Lock = :fringe,
   pub readonly refusal: Refusal? = none,
+  pub is_showing_help: Bool = false,
   // The locks for which the player has asked to see a length that works.
   pub readonly hinted: Set<Lock> = Set(),
   // Whether the days are passing by themselves, until the next occasion.

@@ -6,7 +6,7 @@ import ./booking { Booking }
 import ./hair { Day, Hair, Lock, snip_length }
 import ./looks
 import ./paint
-import ./picture { Picture }
+import ./picture { Picture, falling_length }
 import ./speech
 import ./strokes { Pose }
 
@@ -48,6 +48,34 @@ pub fn show(edit app: App) {
 
   if app.is_running and ui.every("growth", day_time) { app.run_one_day() }
   handle_keys(edit app)
+  if app.is_showing_help { help_dialog(edit app) }
+}
+
+const help = """
+  Give one haircut that suits every occasion. Cut in the chair, step through the days to see how it grows, and rewind to recut.
+
+  Each lock grows by its own amount a day. The sign by its number shows how it lies:
+    ↑  Under {falling_length} mm it stands up,
+    _  unless a long lock lies on its root and holds it down.
+    ↓  From {falling_length} mm it falls, over the locks below it.
+    ?  At one awkward length the cowlick springs up, whatever lies on it.
+
+  A request gets ✓ or ✗ when you reach its day. After a recut the old mark stays in brackets until you look again.
+
+  Every customer can be satisfied. If you're stuck, h gives the selected lock's length in one haircut that works.
+
+  Esc closes this.
+  """
+
+fn help_dialog(edit app: App) {
+  ui.dialog("help", "How to play", width: :fixed(76), () => {
+    ui.text(help)
+    if ui.is_pressed(:escape) or ui.is_pressed(:enter) or ui.is_pressed(:char('?')) {
+      app.is_showing_help = false
+    }
+
+    if ui.is_pressed(:char('q')) { ui.quit() }
+  })
 }
 
 fn handle_keys(edit app: App) {
@@ -64,6 +92,7 @@ fn handle_keys(edit app: App) {
   if ui.is_pressed(:left) { app.step_back() }
   if ui.is_pressed(:enter) { app.go_on() }
   if ui.is_pressed(:char('r')) { app.rewind() }
+  if ui.is_pressed(:char('?')) { app.is_showing_help = true }
   if ui.is_pressed(:char('n')) { app.call_next_customer() }
   if ui.is_pressed(:char('q')) { ui.quit() }
 }
@@ -121,7 +150,13 @@ fn draw_status(edit frame: Frame, app: App) {
 }
 
 const key_rows: List<List<(Text, Text)>> = [
-  [("↑↓ 1-9", "pick a lock"), ("Space", "snip 10 mm"), ("u", "take a snip back"), ("h", "hint")],
+  [
+    ("↑↓ 1-9", "pick a lock"),
+    ("Space", "snip 10 mm"),
+    ("u", "take a snip back"),
+    ("h", "hint"),
+    ("?", "help"),
+  ],
   [("←→", "step a day"), ("Enter", "next occasion"), ("r", "rewind to the chair"), ("q", "quit")],
 ]
 

@@ -124,3 +124,8 @@ test "h gives a length for the selected lock alone, and cuts nothing" {
   expect not screen_after("h2").contains("cut to")
   expect screen_after("h21") == screen_after("h")
 }
+
+test "? shows all of the help, which takes the keys until it's closed" {
+  expect screen_after("?").contains("Under 50 mm") and screen_after("?").contains("Esc closes this")
+  expect screen_after("? {each("?", "\r", "\x1b")}") == screen_after("")
+}
