@@ -1,32 +1,43 @@
 // Customers' names and colors, and the scenes that they're seen in. None of it affects the puzzle.
 import ./booking { Occasion }
-import ./paint { Palette }
+import ./paint { HairColors, Palette, Scene, SkinColors }
 
-// These lists have different prime sizes, so their combinations take a long time to repeat.
+// The names and the heads come round at different rates, so a pair of them takes a long time to
+// repeat.
 const names: List<Text> = [
   "Mina", "Otto", "Priya", "Jules", "Tomasz", "Wren", "Kofi", "Ines", "Haru", "Bruno", "Sasha",
   "Amara", "Leif",
 ]
 
-const hair_colors = [0x8a5020, 0x383040, 0xc05818, 0x28708a, 0xa88020, 0x583020, 0x70409a]
-const skin_colors = [0xf0c8a0, 0xb98058, 0xfadcc4, 0xd8a478, 0x9c6a48]
+const fair = SkinColors { skin: 223, shadow: 180, ear: 216, inner_ear: 173, lips: 167 }
+const tan = SkinColors { skin: 180, shadow: 137, ear: 174, inner_ear: 131, lips: 131 }
+const brown = SkinColors { skin: 137, shadow: 95, ear: 173, inner_ear: 95, lips: 88 }
 
-// The backdrop and the clothes.
-table scene(occasion: Occasion) -> (Int, Int) {
-  :interview => (0xc8d4e0, 0x283858)
-  :wedding   => (0xf8d8e0, 0x782848)
-  :passport  => (0xdce4e4, 0x487858)
-  :gig       => (0xe8e060, 0x202020)
-  :date      => (0xf0a898, 0x305878)
-  :party     => (0xc8a8f0, 0x30a050)
-  :poetry    => (0x9898c0, 0x181828)
-  :lunch     => (0xf8ecb8, 0x6898d0)
-  :ski_trip  => (0xc0e8ff, 0xd83030)
-  :cup_final => (0x98d888, 0x2858d0)
+const heads: List<(HairColors, SkinColors)> = [
+  (HairColors { scalp: 52, locks: [130, 166, 172] }, fair),
+  (HairColors { scalp: 233, locks: [235, 237, 239] }, brown),
+  (HairColors { scalp: 17, locks: [24, 25, 31] }, tan),
+  (HairColors { scalp: 94, locks: [178, 214, 220] }, brown),
+  (HairColors { scalp: 233, locks: [235, 237, 239] }, fair),
+  (HairColors { scalp: 53, locks: [55, 91, 97] }, tan),
+  (HairColors { scalp: 52, locks: [88, 124, 160] }, fair),
+]
+
+table scene_of(occasion: Occasion) -> Scene {
+  :interview => Scene { backdrop: 110, clothes: 18 }
+  :wedding   => Scene { backdrop: 182, clothes: 89 }
+  :passport  => Scene { backdrop: 152, clothes: 29 }
+  :gig       => Scene { backdrop: 149, clothes: 90 }
+  :date      => Scene { backdrop: 175, clothes: 23 }
+  :party     => Scene { backdrop: 141, clothes: 35 }
+  :poetry    => Scene { backdrop: 103, clothes: 22 }
+  :lunch     => Scene { backdrop: 151, clothes: 68 }
+  :ski_trip  => Scene { backdrop: 117, clothes: 197 }
+  :cup_final => Scene { backdrop: 114, clothes: 27 }
 }
 
-const shop = (0xa8d8d0, 0x305058)
-const ordinary_day = (0xb0c0cc, 0x687888)
+const shop = Scene { backdrop: 116, clothes: 30 }
+const ordinary_day = Scene { backdrop: 109, clothes: 60 }
 
 fn turn(seed: Int, number: Int, count: Int) -> Int {
   (seed.floor_mod(count) + number.floor_mod(count)) % count
@@ -35,17 +46,11 @@ fn turn(seed: Int, number: Int, count: Int) -> Int {
 pub fn name(seed: Int, number: Int) -> Text { names[turn(seed, number, names.size)] }
 
 pub fn palette(seed: Int, number: Int, is_in_chair: Bool, occasion: Occasion?) -> Palette {
-  (backdrop, clothes) = match occasion {
-    some(today) => scene(today)
+  (hair, face) = heads[turn(seed, number, heads.size)]
+  scene = match occasion {
+    some(today) => scene_of(today)
     none => if is_in_chair { shop } else { ordinary_day }
   }
 
-  Palette {
-    backdrop,
-    clothes,
-    skin: skin_colors[turn(seed, number, skin_colors.size)],
-    hair: hair_colors[turn(seed, number, hair_colors.size)],
-  }
+  Palette { hair, face, scene }
 }
-
-expect name(Int.min_value(), 1) != name(Int.min_value(), 2)

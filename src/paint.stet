@@ -1,5 +1,5 @@
 // Paints a picture on the terminal, with two pixels to a cell.
-import extra/tui { Color, Frame, Style }
+import extra/tui { Frame, Style }
 import ./hair { Lock }
 import ./picture { Picture, Pixel }
 import ./portrait { Column, Part, Row, height, position, width }
@@ -8,54 +8,47 @@ import ./strokes { Stencil }
 pub const columns = width
 pub const rows = height / 2
 
-// Colors are written as 0xRRGGBB.
-pub data Palette { backdrop: Int, clothes: Int, skin: Int, hair: Int }
+// Colors are numbers from the standard 256. Other colors would be rounded to those on many
+// terminals, and hair could then come out the same as skin.
+pub data HairColors { scalp: u8, locks: [u8; 3] }
+pub data SkinColors { skin: u8, shadow: u8, ear: u8, inner_ear: u8, lips: u8 }
+pub data Scene { backdrop: u8, clothes: u8 }
+pub data Palette { hair: HairColors, face: SkinColors, scene: Scene }
 
-const white_hair = 0xd8d8e4
-const highlight = 0xff5fa2
+const white: u8 = 231
+const black: u8 = 16
+const cream: u8 = 230
+const silver: u8 = 255
+const highlight: u8 = 205
 
-fn channel(color: Int, shift: Int) -> Int { (color >> shift) & 0xff }
-
-// Moves a color toward another by a percentage.
-fn mix(color: Int, other: Int, percent: Int) -> Int {
-  [0, 8, 16].sum(shift => {
-    ((channel(color, shift) * (100 - percent) + channel(other, shift) * percent) / 100) << shift
-  })
-}
-
-fn terminal_color(color: Int) -> Color {
-  :rgb(u8(channel(color, 16)), u8(channel(color, 8)), u8(channel(color, 0)))
-}
-
-fn Palette.of_part(self, part: Part) -> Int {
+pub fn Palette.of_part(self, part: Part) -> u8 {
   match part {
-    :air => @backdrop
-    :scalp => mix(@hair, 0x000000, 45)
-    :skin => @skin
-    :shadow => mix(@skin, 0x401000, 18)
-    :ear => mix(@skin, 0xd04030, 25)
-    :inner_ear => mix(@skin, 0x701810, 40)
-    :eye_white => 0xffffff
-    :pupil => 0x101840
-    :brow => mix(@hair, 0x000000, 65)
-    :lips => mix(@skin, 0xc02038, 60)
-    :collar => 0xf0f0e8
-    :clothes => @clothes
+    :air => @scene.backdrop
+    :scalp | :brow => @hair.scalp
+    :skin => @face.skin
+    :shadow => @face.shadow
+    :ear => @face.ear
+    :inner_ear => @face.inner_ear
+    :eye_white => white
+    :pupil => black
+    :lips => @face.lips
+    :collar => cream
+    :clothes => @scene.clothes
   }
 }
 
-// How much lighter a lock is than the hair's own color, so that neighbors can be told apart.
-table sheen(lock: Lock) -> Int {
+// Neighbors get different shades, so that they can be told apart.
+table shade(lock: Lock) -> Size {
   :fringe or :top or :back                   => 0
-  :temple or :behind_ear                     => 12
-  :forelock or :crown or :nape or :above_ear => 24
+  :temple or :behind_ear                     => 1
+  :forelock or :crown or :nape or :above_ear => 2
 }
 
-fn Palette.of_pixel(self, pixel: Pixel, streak: Lock?) -> Int {
+pub fn Palette.of_pixel(self, pixel: Pixel, streak: Lock?) -> u8 {
   match pixel {
     :bare(part) => @of_part(part)
-    :hair(lock) if streak == lock => white_hair
-    :hair(lock) => mix(@hair, 0xfff0d0, sheen(lock))
+    :hair(lock) if streak == lock => silver
+    :hair(lock) => @hair.locks[shade(lock)]
   }
 }
 
@@ -63,19 +56,15 @@ pub fn draw(picture: Picture, palette: Palette, highlighted: Stencil? = none) ->
   var colors = picture.pixels.map(pixel => palette.of_pixel(pixel, picture.streak))
   if highlighted is some(stencil) {
     for at, is_covered in stencil {
-      if is_covered { colors[at] = mix(palette.hair, highlight, 75) }
+      if is_covered { colors[at] = highlight }
     }
   }
 
   var frame = Frame.new((columns, rows))
   for row in 0..rows {
     for column in 0..columns {
-      upper = colors[position(column, 2 * row)]
-      lower = colors[position(column, 2 * row + 1)]
-      frame.put(column, row, "▀", Style {
-        color: terminal_color(upper),
-        background: terminal_color(lower),
-      })
+      (upper, lower) = (colors[position(column, 2 * row)], colors[position(column, 2 * row + 1)])
+      frame.put(column, row, "▀", Style { color: :numbered(upper), background: :numbered(lower) })
     }
   }
 
@@ -84,10 +73,6 @@ pub fn draw(picture: Picture, palette: Palette, highlighted: Stencil? = none) ->
 
 // Writes over the cell that holds this pixel.
 pub fn label(edit frame: Frame, column: Column, row: Row, text: Str, palette: Palette) {
-  background = terminal_color(palette.of_part(:scalp))
-  frame.put(column, row / 2, text, Style {
-    color: terminal_color(0xffffff),
-    background,
-    bold: true,
-  })
+  style = Style { color: :numbered(white), background: :numbered(palette.hair.scalp), bold: true }
+  frame.put(column, row / 2, text, style)
 }

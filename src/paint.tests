@@ -1,6 +1,6 @@
+import extra/tui { Color }
 import ./hair { Day, Hair, Haircut }
-
-const sample = Palette { backdrop: 0xa8d8d8, clothes: 0x2050a0, skin: 0xf0c8a0, hair: 0x8a5020 }
+import ./looks
 
 // Reads a frame back into colors, row by row.
 fn colors_in(frame: Frame) -> List<Color> {
@@ -14,10 +14,9 @@ fn colors_in(frame: Frame) -> List<Color> {
   colors
 }
 
-expect mix(0x204060, 0xffffff, 0) == 0x204060 and mix(0x204060, 0x000000, 50) == 0x102030
-
 test "every pixel is painted in its own place" (hair: Hair, day: Day) {
+  sample = looks.palette(0, 1, true, none)
   picture = Picture.of(Haircut.uncut(hair), day)
-  expected = picture.pixels.map(pixel => terminal_color(sample.of_pixel(pixel, hair.streak)))
+  expected = picture.pixels.map(pixel => Color.numbered(sample.of_pixel(pixel, hair.streak)))
   expect colors_in(draw(picture, sample)) == expected
 }
