@@ -7,8 +7,9 @@ import ./hair { Day, Hair, Lock, snip_length }
 import ./looks
 import ./paint
 import ./picture { Picture, falling_length }
+import ./sketch
 import ./speech
-import ./strokes { Pose }
+import ./strokes { Pose, Stencil }
 
 const screen_columns = 80
 const screen_rows = 24
@@ -35,14 +36,14 @@ const bad = Style { color: :red, bold: true }
 const warning = Style { color: :yellow, bold: true }
 
 // This runs again after every key or timer, so change the state only inside a handler.
-pub fn show(edit app: App) {
+pub fn show(edit app: App, has_colors: Bool = true) {
   ui.canvas((edit frame) => {
     if frame.columns < screen_columns or frame.rows < screen_rows {
       frame.put(0, 0, "Please enlarge to {screen_columns}x{screen_rows}.", warning)
       frame.put(0, 1, "q quits.", plain)
     } else {
       (left, top) = ((frame.columns - screen_columns) / 2, (frame.rows - screen_rows) / 2)
-      frame.put_frame(left, top, draw_game(app))
+      frame.put_frame(left, top, draw_game(app, has_colors))
     }
   })
 
@@ -97,11 +98,11 @@ fn handle_keys(edit app: App) {
   if ui.is_pressed(:char('q')) { ui.quit() }
 }
 
-fn draw_game(app: App) -> Frame {
+fn draw_game(app: App, has_colors: Bool) -> Frame {
   picture = Picture.of(app.haircut, app.day)
   var frame = Frame.new((screen_columns, screen_rows))
   draw_title(edit frame, app)
-  frame.put_frame(0, 1, draw_head(app, picture))
+  frame.put_frame(0, 1, draw_head(app, picture, has_colors))
   draw_bookings(edit frame, app)
   draw_locks(edit frame, app, picture)
   draw_timeline(edit frame, app)
@@ -171,15 +172,25 @@ fn draw_keys(edit frame: Frame) {
   }
 }
 
-fn draw_head(app: App, picture: Picture) -> Frame {
-  palette = looks.palette(app.seed, app.number, app.is_in_chair(), app.todays_booking()?.occasion)
-  if not app.is_in_chair() { return paint.draw(picture, palette) }
-
-  // The lock in the barber's hand shows through any that lie on it. That's only so in the chair,
-  // where nothing is judged.
+// The lock in the barber's hand shows through any that lie on it. That's only so in the chair,
+// where nothing is judged.
+fn lock_in_hand(app: App, picture: Picture) -> Stencil? {
+  if not app.is_in_chair() { return none }
   length = app.haircut.length_on(0, app.selected)
-  in_hand = strokes.covered_by(app.selected, length, picture.pose_of(app.selected))
-  var frame = paint.draw(picture, palette, in_hand)
+  strokes.covered_by(app.selected, length, picture.pose_of(app.selected))
+}
+
+fn draw_head(app: App, picture: Picture, has_colors: Bool) -> Frame {
+  palette = looks.palette(app.seed, app.number, app.is_in_chair(), app.todays_booking()?.occasion)
+  in_hand = lock_in_hand(app, picture)
+  var frame = if has_colors {
+    paint.draw(picture, palette, in_hand)
+  } else {
+    sketch.draw(picture, in_hand)
+  }
+
+  if not app.is_in_chair() { return frame }
+
   for lock in Lock.all {
     (column, row) = strokes.root(lock)
     paint.label(edit frame, column, row, "{number_of(lock)}", palette)
