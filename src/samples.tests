@@ -1,4 +1,6 @@
-// Heads of hair that several modules' tests share.
+// Helpers that several modules' tests share.
+import extra/tui { Color, Frame, Style }
+import ./app { App }
 import ./hair { ChairLength, Day, Hair, Haircut, Lock }
 import ./picture { Picture }
 
@@ -11,4 +13,30 @@ pub fn picture_of(lengths: [(Lock, ChairLength)], day: Day = 0) -> Picture {
   var hair = even_hair(10)
   for (lock, length) in lengths { hair.lengths[Int(lock)] = length }
   Picture.of(Haircut.uncut(hair), day)
+}
+
+// Reads a frame back into colors, row by row.
+pub fn colors_in(frame: Frame) -> List<Color> {
+  var colors = List<Color>()
+  for runs in frame.runs() {
+    var styles = runs.flat_map(run => List.filled(run.text.char_count(), run.style))
+    styles.grow_to(frame.columns, Style {})  // The runs leave out blanks at the end.
+    colors.append(styles.map(style => style.color))
+    colors.append(styles.map(style => style.background))
+  }
+
+  colors
+}
+
+pub fn recut(edit app: App, wanted: Haircut) {
+  app.rewind()
+  for lock in Lock.all {
+    app.select(lock)
+    while app.haircut.snips_of(lock) < wanted.snips_of(lock) { app.snip() }
+    while app.haircut.snips_of(lock) > wanted.snips_of(lock) { app.take_back_snip() }
+  }
+}
+
+pub fn step_to(edit app: App, day: Day) {
+  while app.day < day { app.step_forward() }
 }
