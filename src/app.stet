@@ -56,6 +56,10 @@ pub fn App.select_previous(edit self) {
 }
 
 pub fn App.snip(edit self) {
+  claim every lock: Lock {
+    @haircut.length_on(0, lock) <= (old @haircut).length_on(0, lock)
+  }
+
   claim if old @day > 0 { @haircut == old @haircut }
 
   @refusal = if not @is_in_chair() {

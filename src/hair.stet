@@ -109,3 +109,10 @@ pub proof fn grows_by_its_own_amount(haircut: Haircut, lock: Lock, day: Day) {
   claim haircut.length_on(day + 1, lock) - haircut.length_on(day, lock)
     == haircut.hair.growth_of(lock)
 }
+
+// With `snip`'s claims, this says that any haircut can be reached from uncut hair, a snip at a
+// time.
+pub proof fn scissors_reach_any_haircut(so_far: Haircut, wanted: Haircut, lock: Lock) {
+  require so_far.hair == wanted.hair and so_far.snips_of(lock) < wanted.snips_of(lock)
+  claim so_far.length_on(0, lock) >= shortest + snip_length
+}
