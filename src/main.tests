@@ -43,3 +43,15 @@ test "the head is drawn in characters if there are no colors" {
   Stdin.after(1s, "q")
   expect main() == 0 and Stdout.out.contains("####")
 }
+
+test "the options choose the customer" {
+  run_as_written()
+  Env.arguments = ["--seed", "1", "--customer", "5"]
+  Stdin.after(1s, "q")
+  expect main() == 0 and Stdout.out.contains("Kofi:")
+}
+
+test "there's no customer 0" {
+  Env.arguments = ["--customer", "0"]
+  expect main() == 2
+}
