@@ -11,3 +11,14 @@
 4. Every customer can be satisfied, by one haircut that I can give with the keys.
 5. I can only cut in the chair, and moving through the days never changes my haircut.
 6. A customer is delighted only when one and the same haircut meets every request.
+
+## Other rules
+- The scissors stop at 10 mm.
+- The awkward length is a span of 10 mm, so a cowlick can't grow past it overnight.
+- The days end at the customer's last occasion, which is at most six weeks away.
+- A request is only marked once its day has been reached. A recut puts the marks in brackets, and the customer isn't delighted until every occasion has been seen with the present haircut.
+- Any haircut that meets the requests wins. Hints all come from one such haircut, and cost nothing.
+- One pixel counts: a single pixel of hair on the collar is on the collar.
+- Nothing is judged in the chair, so there the selected lock shows through the others, and each root has its number.
+- The first customer always has an interview on day 7 and a wedding on day 30. From the fourth there are three occasions, and from the third every other customer has a white streak.
+- No customer is satisfied by no cut, by clippers all over, or by the same amount off everywhere.
