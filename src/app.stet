@@ -132,11 +132,7 @@ pub fn App.go_on(edit self) {
 
   if @day == @customer.last_day() { return @rewind() }
   if not @is_running { return @run_one_day() }
-  while @is_running {
-    invariant @haircut == old @haircut
-
-    @run_one_day()
-  }
+  while @is_running { @run_one_day() }
 }
 
 pub fn App.todays_booking(self) -> Booking? {

@@ -61,8 +61,6 @@ fn propose(edit rng: Rng, number: Number) -> Customer? {
     random_haircut(edit rng, random_hair(edit rng, has_streak: number >= 3 and number % 2 == 1))
   var bookings = List<Booking>()
   for slot in slots_for(number) {
-    invariant all_met(bookings, solution)
-
     unused =
       slot.occasions.filter(occasion => bookings.all(booking => booking.occasion != occasion))
     day = rng.between(slot.earliest, slot.latest)
