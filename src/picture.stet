@@ -1,6 +1,5 @@
 // The shape of a haircut on a given day. The screen paints this picture and requests are judged
 // from it, so the two can't disagree.
-import arrays
 import ./hair { Day, Haircut, Length, Lock, lock_count }
 import ./portrait { Part, pixel_count }
 import ./strokes { Pose }
@@ -36,12 +35,18 @@ fn choose_pose(length: Length, is_awkward: Bool, is_under_another: Bool) -> Pose
   if is_under_another { :held_down } else { :standing }
 }
 
+fn bare_pixels() -> [Pixel; pixel_count] {
+  var pixels = [Pixel.bare(:air); pixel_count]
+  for at, part in portrait.parts { pixels[at] = :bare(part) }
+  pixels
+}
+
 pub fn Picture.of(haircut: Haircut, day: Day) -> Picture {
   claim never panics
   claim terminates
 
   var picture = Picture {
-    pixels: arrays.map(portrait.parts, part => Pixel.bare(part)),
+    pixels: bare_pixels(),
     streak: haircut.hair.streak,
     poses: [:standing; lock_count],
   }
