@@ -22,3 +22,4 @@
 - Nothing is judged in the chair, so there the selected lock shows through the others, and each root has its number.
 - The first customer always has an interview on day 7 and a wedding on day 30. From the fourth there are three occasions, and from the third every other customer has a white streak.
 - No customer is satisfied by no cut, by clippers all over, or by the same amount off everywhere.
+- While the terminal is too small, the game waits: no day passes, and no key does anything but quit.

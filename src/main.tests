@@ -19,6 +19,13 @@ test "q quits, and the terminal is put back" {
   expect Stdout.out.contains("chair")
 }
 
+test "q quits even if the terminal is too small for the game" {
+  run_as_written()
+  Terminal.columns = 60
+  Stdin.after(1s, "q")
+  expect main() == 0 and Stdout.out.contains("Please enlarge")
+}
+
 test "Ctrl-C isn't a success" {
   run_as_written()
   Stdin.after(1s, "\x03")

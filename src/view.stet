@@ -37,14 +37,27 @@ const warning = Style { color: :yellow, bold: true }
 
 // This runs again after every key or timer, so change the state only inside a handler.
 pub fn show(edit app: App, has_colors: Bool = true) {
-  ui.canvas((edit frame) => {
-    if frame.columns < screen_columns or frame.rows < screen_rows {
-      frame.put(0, 0, "Please enlarge to {screen_columns}x{screen_rows}.", warning)
-      frame.put(0, 1, "q quits.", plain)
+  ui.with_size((columns, rows) => {
+    if columns < screen_columns or rows < screen_rows {
+      ask_for_room()
     } else {
-      (left, top) = ((frame.columns - screen_columns) / 2, (frame.rows - screen_rows) / 2)
-      frame.put_frame(left, top, draw_game(app, has_colors))
+      show_game(edit app, has_colors)
     }
+  })
+
+  if ui.is_pressed(:char('q')) { ui.quit() }
+}
+
+// This isn't given the game, so nothing can happen to hair that the player can't see.
+fn ask_for_room() {
+  ui.label("Please enlarge to {screen_columns}x{screen_rows}.", style: warning)
+  ui.label("q quits.")
+}
+
+fn show_game(edit app: App, has_colors: Bool) {
+  ui.canvas((edit frame) => {
+    (left, top) = ((frame.columns - screen_columns) / 2, (frame.rows - screen_rows) / 2)
+    frame.put_frame(left, top, draw_game(app, has_colors))
   })
 
   if app.is_running and ui.every("growth", day_time) { app.run_one_day() }
@@ -95,7 +108,6 @@ fn handle_keys(edit app: App) {
   if ui.is_pressed(:char('r')) { app.rewind() }
   if ui.is_pressed(:char('?')) { app.is_showing_help = true }
   if ui.is_pressed(:char('n')) { app.call_next_customer() }
-  if ui.is_pressed(:char('q')) { ui.quit() }
 }
 
 fn draw_game(app: App, has_colors: Bool) -> Frame {

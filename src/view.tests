@@ -73,6 +73,37 @@ test "a small terminal asks for more room" {
   expect render(edit session, edit app).text().contains("Please enlarge to 80x24.")
 }
 
+test "no key changes the game while the terminal is too small to show it" {
+  var app = first_game(), session = ui.Session.new(each((60, 20), (79, 24), (80, 23)))
+  _ = play(edit app, each(" ", " {right}", "?", keys_for_solution(app) + right.repeat(30)))
+  before = copy app
+  for key in [" ", "u", "h", "r", "n", "?", "2", "\r", "\x1b", up, down, left, right] {
+    session.send_keys(key)
+    expect render(edit session, edit app).text().trim() == "Please enlarge to 80x24.\nq quits."
+    expect app == before
+  }
+}
+
+test "the game waits while the terminal is too small, and goes on once it's enlarged" {
+  var app = first_game(), session = ui.Session.new((80, 24))
+  session.send_keys("\r")
+  screen = render(edit session, edit app).text()
+
+  session.resize((60, 20))
+  session.send_keys("r ")
+  for _ in 0..3 {
+    _ = render(edit session, edit app)
+    session.advance(day_time)
+  }
+
+  session.resize((80, 24))
+  expect render(edit session, edit app).text() == screen
+  session.advance(day_time)
+  expect render(edit session, edit app).text().contains("Day 2 ")
+  session.send_keys("r ")
+  expect render(edit session, edit app).text().contains("150 100")
+}
+
 test "a request is marked once its day is seen, and the mark is put in brackets by a recut" {
   expect screen_after(right.repeat(6)).contains(" ·  Hair off the collar")
   week = right.repeat(7)
