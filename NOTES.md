@@ -19,6 +19,7 @@
 - A request is only marked once its day has been reached. A recut puts the marks in brackets, and the customer isn't delighted until every occasion has been seen with the present haircut.
 - Any haircut that meets the requests wins. Hints all come from one such haircut, and cost nothing.
 - One pixel counts: a single pixel of hair on the collar is on the collar.
+- A lock that sticks up is drawn in front of those that lie down. On the back and the nape, it sticks out behind.
 - Nothing is judged in the chair, so there the selected lock shows through the others, and each root has its number.
 - The first customer always has an interview on day 7 and a wedding on day 30. From the fourth there are three occasions, and from the third every other customer has a white streak.
 - No customer is satisfied by no cut, by clippers all over, or by the same amount off everywhere.

@@ -56,10 +56,9 @@ pub fn Picture.of(haircut: Haircut, day: Day) -> Picture {
     pose = choose_pose(length, haircut.hair.is_awkward(lock, length), picture.lies_on_root(lock))
     picture.poses[Int(lock)] = pose
     for at, is_covered in strokes.covered_by(lock, length, pose) {
-      if not is_covered { continue }
-
-      // A cowlick springs up through whatever lies on it.
-      if picture.pixels[at] is :bare(_) or pose is :sprung { picture.pixels[at] = :hair(lock) }
+      if is_covered and picture.is_in_front(pose, picture.pixels[at]) {
+        picture.pixels[at] = :hair(lock)
+      }
     }
   }
 
@@ -67,6 +66,17 @@ pub fn Picture.of(haircut: Haircut, day: Day) -> Picture {
 }
 
 pub fn Picture.pose_of(self, lock: Lock) -> Pose { @poses[Int(lock)] }
+
+// Returns whether a lock in this pose shows in front of what's been drawn so far. A lock that
+// counts as sticking up is never buried under one that lies down.
+fn Picture.is_in_front(self, pose: Pose, drawn: Pixel) -> Bool {
+  :hair(other) = drawn else return true
+  match pose {
+    :sprung => true
+    :standing => @pose_of(other) is :falling | :held_down
+    :falling | :held_down => false
+  }
+}
 
 fn Picture.lies_on_root(self, lock: Lock) -> Bool {
   @pixels[strokes.root_position(lock)] is :hair(other) and @pose_of(other) is :falling

@@ -1,5 +1,5 @@
 import ./hair { Hair }
-import ./samples { picture_of }
+import ./samples { even_hair, picture_of }
 
 fn rows_of(picture: Picture, lock: Lock) -> (Int, Int) {
   first = picture.pixels.find(:hair(lock)) else panic("the lock is hidden")
@@ -49,4 +49,35 @@ test "any hair can be drawn on any day, and what stands can be seen" (hair: Hair
   for lock in Lock.all {
     if picture.pose_of(lock) is :standing | :sprung { expect picture.shows(lock) }
   }
+}
+
+// Returns whether hair that lies down hides any part of a lock that sticks up.
+fn buries_a_tuft(haircut: Haircut, day: Day) -> Bool {
+  picture = Picture.of(haircut, day)
+  for lock in Lock.all {
+    pose = picture.pose_of(lock)
+    if pose is :falling | :held_down { continue }
+    for at, is_covered in strokes.covered_by(lock, haircut.length_on(day, lock), pose) {
+      is_upright =
+        picture.pixels[at] is :hair(shown) and picture.pose_of(shown) is :standing | :sprung
+      if is_covered and not is_upright { return true }
+    }
+  }
+
+  false
+}
+
+test "a short lock stands in front of a long one that misses its root" {
+  (short, long) = each((Lock.temple, Lock.forelock), (Lock.behind_ear, Lock.crown))
+  var haircut = Haircut.uncut(even_hair(100))
+  haircut.trim_to(short, 40)
+  picture = Picture.of(haircut, 0)
+  expect picture.pose_of(short) == :standing and picture.pose_of(long) == :falling
+  expect not buries_a_tuft(haircut, 0)
+}
+
+test "no part of a lock that sticks up is buried" (hair: Hair, lengths: [u8; 9], day: Day) {
+  var haircut = Haircut.uncut(hair)
+  for lock in Lock.all { haircut.trim_to(lock, lengths[Int(lock)]) }
+  expect not buries_a_tuft(haircut, day)
 }
