@@ -37,11 +37,12 @@ pub fn Palette.of_part(self, part: Part) -> u8 {
   }
 }
 
-// Neighbors get different shades, so that they can be told apart.
+// Neighbors get different shades, so that they can be told apart. The nape shares one with the
+// lock behind the ear, since it stands away from that, and into the tips of the back and the crown.
 table shade(lock: Lock) -> Size {
-  :fringe or :top or :back                   => 0
-  :temple or :behind_ear                     => 1
-  :forelock or :crown or :nape or :above_ear => 2
+  :fringe or :top or :back          => 0
+  :temple or :behind_ear or :nape   => 1
+  :forelock or :crown or :above_ear => 2
 }
 
 pub fn Palette.of_pixel(self, pixel: Pixel, streak: Lock?) -> u8 {

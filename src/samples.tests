@@ -1,4 +1,5 @@
 // Helpers that several modules' tests share.
+import random { Rng }
 import extra/tui { Color, Frame, Style }
 import ./app { App }
 import ./hair { ChairLength, Day, Hair, Haircut, Lock }
@@ -13,6 +14,22 @@ pub fn picture_of(lengths: [(Lock, ChairLength)], day: Day = 0) -> Picture {
   var hair = even_hair(10)
   for (lock, length) in lengths { hair.lengths[Int(lock)] = length }
   Picture.of(Haircut.uncut(hair), day)
+}
+
+// Returns pictures such as a player could see. Many of their locks are short, since long ones hide
+// everything else.
+pub fn random_pictures(seed: Int, count: Size) -> List<Picture> {
+  var rng = random.new(seed)
+  List.filled_by(count, _ => Picture.of(Haircut.uncut(random_hair(edit rng)), rng.between(1, 42)))
+}
+
+fn random_hair(edit rng: Rng) -> Hair {
+  var hair = even_hair(10)
+  hair.cowlick = [Lock.forelock, :top, :crown][rng.below(3)]
+  hair.streak = rng.choice([Lock.fringe, :above_ear, :back])
+  for edit length in hair.lengths { length = rng.between(10, [30, 80, 160][rng.below(3)]) }
+  for edit growth in hair.growth { growth = min(rng.between(1, 4), rng.between(1, 4)) }
+  hair
 }
 
 // Reads a frame back into colors, row by row.

@@ -1,10 +1,9 @@
 // A Session runs the view with no terminal.
 import random
-import extra/tui { Color }
 import ./hair { Haircut }
-import ./portrait { Part }
 import ./request { Request }
-import ./samples { colors_in, recut, step_to }
+import ./samples { recut, step_to }
+import ./sight { Sight }
 
 const up = "\x1b[A"
 const down = "\x1b[B"
@@ -167,50 +166,11 @@ test "? shows all of the help, which takes the keys until it's closed" {
   expect screen_after("? {each("?", "\r", "\x1b")}") == screen_after("")
 }
 
-// What someone looking at the screen can tell.
-type Sight { colors: List<Color>, signs: Text, palette: paint.Palette }
-
-fn Sight.color_at(self, at: Int) -> Color {
-  @colors[(2 + at / portrait.width) * screen_columns + at % portrait.width]
-}
-
-// Returns how many pixels of these parts aren't their own color, and how many they have.
-fn Sight.covered(self, parts: [Part]) -> (Int, Int) {
-  var covered = 0, total = 0
-  for at, part in portrait.parts {
-    if not parts.has(part) { continue }
-    total += 1
-    if @color_at(at) != :numbered(@palette.of_part(part)) { covered += 1 }
-  }
-
-  (covered, total)
-}
-
-// A second judge, written from the requests' wording.
-fn Sight.meets(self, request: Request) -> Bool {
-  (brow, collar, clothes) = (@covered([:brow]).0, @covered([:collar]).0, @covered([:clothes]).0)
-  (eye, whole_eye) = @covered([:eye_white, :pupil])
-  (ear, whole_ear) = @covered([:ear, :inner_ear])
-  upright = @signs.count("↑") + @signs.count("?")
-  has_white = @colors.has(:numbered(255))
-  match request {
-    :brow_clear => brow == 0
-    :brow_grazed => brow > 0 and eye == 0
-    :eye_clear => eye == 0
-    :eye_hidden => eye == whole_eye
-    :ear_clear => ear == 0
-    :ear_peeking => 0 < ear < whole_ear
-    :ear_hidden => ear == whole_ear
-    :off_collar => collar == 0 and clothes == 0
-    :on_collar => collar > 0 and clothes == 0
-    :past_collar => clothes > 0
-    :smooth => upright == 0
-    :one_tuft => upright == 1
-    :spiky => upright >= 4
-    :cowlick_down => not @signs.contains("?")
-    :cowlick_up => @signs.contains("?")
-    :streak_hidden => not has_white
-    :streak_showing => has_white
+fn expect_signs_to_match(sight: Sight, signs: Str) {
+  for lock in Lock.all {
+    is_curl = signs.contains("?{number_of(lock)}")
+    expect is_curl == sight.curled.has(lock)
+    expect (is_curl or signs.contains("↑{number_of(lock)}")) == sight.upright.has(lock)
   }
 }
 
@@ -227,11 +187,9 @@ test "the marks agree with what's drawn on the screen" {
         step_to(edit app, booking.day)
         frame = play(edit app, "")
         lines = frame.text().lines().map(line => Text(line))
-        sight = Sight {
-          colors: colors_in(frame),
-          signs: lines[locks_top],
-          palette: looks.palette(app.seed, app.number, false, booking.occasion),
-        }
+        palette = looks.palette(app.seed, app.number, false, booking.occasion)
+        sight = Sight.of_colors(frame, palette, app.haircut.hair.streak, top: 1)
+        expect_signs_to_match(sight, lines[locks_top])
 
         top = lines.find_where(line => line.contains(heading(booking))) else panic("no heading")
         for at, request in booking.requests {
