@@ -6,7 +6,7 @@ A barber's puzzle for the terminal. A customer wants to look tidy for an intervi
     tmp/main
     tmp/main --seed 1 --customer 5
 
-The seed and the customer's number are at the top of the screen, and give the same puzzle again. The terminal has to be at least 80 by 24. With fewer than 256 colors, or with `NO_COLOR`, the head is drawn in characters.
+The seed and the customer's number are at the top of the screen, and give the same puzzle again. The terminal has to be at least 80 by 24. With fewer than 256 colors, or with `NO_COLOR`, the head is drawn in characters. There the eyebrow is `~`, the eye `o`, the ear `@`, the collar `=` and the clothes `#`, and each sign stays until hair covers what it stands for. A half-covered `o` is `u`, and a half-covered `@` is `a`. White hair is `▒`, and a lock that sticks up has `↑` at its root.
 
 | Key | What it does |
 |-|-|

@@ -7,6 +7,7 @@ import ./picture { Picture }
 import ./portrait { Column, Part, Row }
 import ./request { Request }
 import ./samples { colors_in }
+import ./strokes
 
 type Cover = clear | partial | hidden
 
@@ -101,6 +102,32 @@ pub fn Sight.of_colors(frame: Frame, palette: Palette, streak: Lock?, top: Int =
     collar: painting.cover_of([:collar]),
     clothes: painting.cover_of([:clothes]),
   }
+}
+
+// Reads a head in characters that begins on the frame's row `top`, by comparing the number of each
+// sign with a bare head's.
+pub fn Sight.of_characters(frame: Frame, top: Int = 0) -> Sight {
+  rows = frame.text()
+    .lines()[top..top + paint.rows]
+    .map(line => copy line.pad_end(paint.columns).char_list()[..paint.columns])
+  head = rows.flat_map(row => row.map(sign => "{sign}")).join("")
+  Sight {
+    upright: Lock.all.filter(lock => sign_at(rows, strokes.root(lock)) == '↑'),
+    curled: Lock.all.filter(lock => curl_spot(lock) is some(spot) and is_filled(rows, spot)),
+    has_white: head.contains("▒"),
+    brow: cover(head.count("~"), 3),
+    eye: cover(2 * head.count("o") + head.count("u"), 2 * 2),
+    ear: cover(2 * head.count("@") + head.count("a"), 2 * 11),
+    collar: cover(head.count("="), 17),
+    clothes: cover(head.count("#"), 72),
+  }
+}
+
+fn sign_at(rows: [List<Char>], spot: Spot) -> Char { rows[spot.1 / 2][spot.0] }
+
+fn is_filled(rows: [List<Char>], spot: Spot) -> Bool {
+  sign = sign_at(rows, spot)
+  sign is '█' | '▒' or sign == if spot.1 % 2 == 0 { '▀' } else { '▄' }
 }
 
 pub fn Sight.meets(self, request: Request) -> Bool {

@@ -1,49 +1,127 @@
-// Draws a picture in characters, for a terminal with too few colors to paint it.
+// Draws a picture in characters, for a terminal with too few colors to paint it. A character has
+// to stand for two pixels, so it shows whatever a request could turn on.
 import extra/tui { Frame, Style }
+import ./hair { Lock }
 import ./paint { columns, rows }
-import ./picture { Picture, Pixel }
-import ./portrait { Part, position }
+import ./picture { Picture }
+import ./portrait { Part }
 import ./strokes { Stencil }
 
-// If a cell holds two parts, the one with the higher rank is drawn.
-table glyph(part: Part) -> (Int, Str) {
-  :air                 => (0, " ")
-  :skin or :shadow     => (1, ".")
-  :scalp               => (2, "░")
-  :clothes             => (2, "#")
-  :collar              => (3, "=")
-  :ear or :inner_ear   => (3, "@")
-  :lips                => (3, "-")
-  :brow                => (3, "~")
-  :eye_white or :pupil => (3, "o")
+// A cell belongs to one of these. If it holds two, it belongs to the later.
+table Feature | sign: Str | is_judged: Bool {
+  air         | " "       | false
+  skin        | "."       | false
+  scalp       | "░"       | false
+  lips        | "-"       | false
+  collar      | "="       | true
+  clothes     | "#"       | true
+  brow        | "~"       | true
+  eye         | "o"       | true
+  ear         | "@"       | true
 }
 
-fn cell(picture: Picture, upper: Pixel, lower: Pixel) -> Str {
-  if picture.streak is some(lock) and (upper == :hair(lock) or lower == :hair(lock)) { return "▒" }
-  match (upper, lower) {
-    (:hair(_), :hair(_)) => "█"
-    (:hair(_), :bare(_)) => "▀"
-    (:bare(_), :hair(_)) => "▄"
-    (:bare(above), :bare(below)) =>
-      glyph(if glyph(above).0 >= glyph(below).0 { above } else { below }).1
-  }
+table feature_of(part: Part) -> Feature {
+  :air                 => :air
+  :skin or :shadow     => :skin
+  :scalp               => :scalp
+  :lips                => :lips
+  :collar              => :collar
+  :clothes             => :clothes
+  :brow                => :brow
+  :eye_white or :pupil => :eye
+  :ear or :inner_ear   => :ear
 }
 
-pub fn draw(picture: Picture, highlighted: Stencil? = none) -> Frame {
-  var frame = Frame.new((columns, rows))
+// One of a cell's two pixels.
+type Half { feature: Feature, has_hair: Bool }
+
+fn Half.shows(self, feature: Feature) -> Bool { @feature == feature and not @has_hair }
+fn Half.hides(self, feature: Feature) -> Bool { @feature == feature and @has_hair }
+
+type Cell =
+  | whole(Feature)
+  | half_eye
+  | half_ear
+  | hair(upper: Bool, lower: Bool)
+  | white
+  | tuft
+  | in_hand
+
+table sign(cell: Cell) -> Str {
+  :whole(feature)    => feature.sign
+  :half_eye          => "u"
+  :half_ear          => "a"
+  :hair(true, true)  => "█"
+  :hair(true, false) => "▀"
+  :hair(false, _)    => "▄"
+  :white             => "▒"
+  :tuft              => "↑"
+  :in_hand           => "/"
+}
+
+fn cell_of(upper: Half, lower: Half) -> Cell {
+  feature = if Int(upper.feature) >= Int(lower.feature) { upper.feature } else { lower.feature }
+  if not upper.has_hair and not lower.has_hair { return :whole(feature) }
+
+  // Hair that's only beside the eye, say, mustn't seem to cover it.
+  is_touched = upper.hides(feature) or lower.hides(feature)
+  if feature.is_judged and not is_touched { return :whole(feature) }
+  if upper.shows(:eye) or lower.shows(:eye) { return :half_eye }
+  if upper.shows(:ear) or lower.shows(:ear) { return :half_ear }
+  :hair(upper.has_hair, lower.has_hair)
+}
+
+// Cells are listed row by row, as pixels are.
+fn cell_holding(pixel: Int) -> Int { pixel / (2 * columns) * columns + pixel % columns }
+
+fn cells_of(picture: Picture) -> List<Cell> {
+  var cells = List<Cell>()
   for row in 0..rows {
     for column in 0..columns {
-      (upper, lower) = (position(column, 2 * row), position(column, 2 * row + 1))
-      is_highlighted = highlighted is some(stencil) and (stencil[upper] or stencil[lower])
-      text = if is_highlighted {
-        "/"
-      } else {
-        cell(picture, picture.pixels[upper], picture.pixels[lower])
-      }
-
-      frame.put(column, row, text, Style {})
+      upper = portrait.position(column, 2 * row)
+      cells.push(cell_of(half_at(picture, upper), half_at(picture, upper + columns)))
     }
   }
 
+  cells
+}
+
+fn half_at(picture: Picture, at: Int) -> Half {
+  Half { feature: feature_of(portrait.parts[at]), has_hair: picture.pixels[at] is :hair(_) }
+}
+
+// White hair that shares its cell with a feature's sign is drawn on the nearest hair instead.
+fn whiten(edit cells: List<Cell>, at: Int) {
+  var nearest = at, least = Int.max_value()
+  for other, cell in cells {
+    distance = (other % columns - at % columns).abs() + (other / columns - at / columns).abs()
+    if cell is :hair(_, _) | :white and distance < least { (nearest, least) = (other, distance) }
+  }
+
+  cells[nearest] = :white
+}
+
+pub fn draw(picture: Picture, highlighted: Stencil? = none) -> Frame {
+  var cells = cells_of(picture)
+
+  // Locks that touch run together without their colors, so a tuft needs a mark.
+  for lock in Lock.all {
+    if picture.pose_of(lock) is :standing | :sprung {
+      cells[cell_holding(strokes.root_position(lock))] = :tuft
+    }
+  }
+
+  for at, pixel in picture.pixels {
+    if pixel is :hair(lock) and picture.streak == lock { whiten(edit cells, cell_holding(at)) }
+  }
+
+  if highlighted is some(stencil) {
+    for at, is_covered in stencil {
+      if is_covered { cells[cell_holding(at)] = :in_hand }
+    }
+  }
+
+  var frame = Frame.new((columns, rows))
+  for at, cell in cells { frame.put(at % columns, at / columns, sign(cell), Style {}) }
   frame
 }

@@ -1,8 +1,56 @@
-import ./hair { Lock }
-import ./samples { picture_of }
+import ./hair { Hair, Haircut }
+import ./samples { even_hair, picture_of, random_pictures }
+import ./sight { Sight }
 
 test "the eye, the ear and the streak are drawn until hair hides them" {
   (sign, lock) = each(("o", Lock.fringe), ("@", Lock.above_ear), ("▒", Lock.crown))
   expect draw(picture_of([])).text().contains(sign)
   expect not draw(picture_of([(lock, 150)])).text().contains(sign)
+}
+
+fn expect_judged_as_drawn(picture: Picture) {
+  Sight.of_characters(draw(picture)).expect_to_agree_with(picture)
+}
+
+test "every request is judged as the characters look" (seed: Int) {
+  set_time_limit(120s)
+  for picture in random_pictures(seed, 10) { expect_judged_as_drawn(picture) }
+}
+
+test "each lock is judged as the characters look, at every length that it can have" {
+  set_time_limit(120s)
+  lock = each(Lock.all)
+  var hair = even_hair(10)
+  hair.streak = each(none, some(lock))
+  hair.growth = [1; 9]
+  hair.growth[Int(lock)] = 4
+  for length in 10..=328 {
+    day = max(length - 160, 0).ceil_div(4)
+    hair.lengths[Int(lock)] = length - 4 * day
+    expect_judged_as_drawn(Picture.of(Haircut.uncut(hair), day))
+  }
+}
+
+test "the tip of a streak is drawn, even if it shares its cells with the ear" {
+  var hair = Hair { ..even_hair(45), streak: :above_ear }
+  for length in 50..=130 {
+    hair.lengths[Int(Lock.top)] = length
+    expect_judged_as_drawn(Picture.of(Haircut.uncut(hair), 0))
+  }
+}
+
+test "an eye and an ear go by halves" {
+  expect draw(picture_of([(:fringe, 85)])).text().contains("uu")
+  expect draw(picture_of([(:above_ear, 70)])).text().contains("a")
+}
+
+test "away from the signs, the blocks have the hair's exact outline" (seed: Int) {
+  picture = random_pictures(seed, 1)[0]
+  lines = draw(picture).text().lines().map(line => line.pad_end(columns).char_list())
+  for at, pixel in picture.pixels {
+    (column, row) = (at % portrait.width, at / portrait.width)
+    drawn = lines[row / 2][column]
+    if "~ou@a=#▒↑".contains("{drawn}") { continue }
+    expect (pixel is :hair(_)) == (drawn == '█' or drawn == if row % 2 == 0 { '▀' } else { '▄' })
+  }
 }

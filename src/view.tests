@@ -10,14 +10,14 @@ const down = "\x1b[B"
 const right = "\x1b[C"
 const left = "\x1b[D"
 
-fn render(edit session: ui.Session, edit app: App) -> Frame {
-  session.render((edit provider) => with ui.View = edit provider { show(edit app) })
+fn render(edit session: ui.Session, edit app: App, has_colors: Bool = true) -> Frame {
+  session.render((edit provider) => with ui.View = edit provider { show(edit app, has_colors) })
 }
 
-fn play(edit app: App, keys: Str) -> Frame {
+fn play(edit app: App, keys: Str, has_colors: Bool = true) -> Frame {
   var session = ui.Session.new((80, 24))
   session.send_keys(keys)
-  render(edit session, edit app)
+  render(edit session, edit app, has_colors)
 }
 
 // This customer's locks are 160, 100, 140, 140, 90, 150, 160, 130 and 140 mm long. The first two
@@ -174,8 +174,46 @@ fn expect_signs_to_match(sight: Sight, signs: Str) {
   }
 }
 
-test "the marks agree with what's drawn on the screen" {
+// Checks today's marks against the head that's drawn beside them.
+fn check_marks(edit app: App, has_colors: Bool) -> Sight {
+  booking = app.todays_booking() else panic("nothing is judged today")
+  frame = play(edit app, "", has_colors)
+  sight = if has_colors {
+    palette = looks.palette(app.seed, app.number, false, booking.occasion)
+    Sight.of_colors(frame, palette, app.haircut.hair.streak, top: 1)
+  } else {
+    Sight.of_characters(frame, top: 1)
+  }
+
+  lines = frame.text().lines().map(line => Text(line))
+  expect_signs_to_match(sight, lines[locks_top])
+  top = lines.find_where(line => line.contains(heading(booking))) else panic("no heading")
+  for at, request in booking.requests {
+    expect lines[top + 1 + at].contains(
+      "{if sight.meets(request) { "✓" } else { "✗" }}  {request.wording}"
+    )
+  }
+
+  sight
+}
+
+test "the last sliver of an ear is drawn in characters" {
+  var app = App.new(98, 3)
+  step_to(edit app, 6)
+  expect check_marks(edit app, has_colors: false).meets(:ear_peeking)
+}
+
+test "the last sliver of an eye is drawn in characters" {
+  var app = App.new(87, 2), haircut = copy app.haircut
+  for at, length in [80, 100, 10, 100, 50, 50, 10, 40, 30] { haircut.trim_to(Lock.all[at], length) }
+  recut(edit app, haircut)
+  step_to(edit app, 3)
+  expect not check_marks(edit app, has_colors: false).meets(:eye_hidden)
+}
+
+test "the marks agree with what's drawn on the screen, in color and in characters" {
   set_time_limit(120s)
+  has_colors = each(true, false)
   var rng = random.new(5), outcomes = Set<(Request, Bool)>()
   for number in 1..=60 {
     var app = App.new(9, number)
@@ -185,18 +223,8 @@ test "the marks agree with what's drawn on the screen" {
       recut(edit app, if is_solution { copy app.customer.solution } else { haircut })
       for booking in copy app.customer.bookings {
         step_to(edit app, booking.day)
-        frame = play(edit app, "")
-        lines = frame.text().lines().map(line => Text(line))
-        palette = looks.palette(app.seed, app.number, false, booking.occasion)
-        sight = Sight.of_colors(frame, palette, app.haircut.hair.streak, top: 1)
-        expect_signs_to_match(sight, lines[locks_top])
-
-        top = lines.find_where(line => line.contains(heading(booking))) else panic("no heading")
-        for at, request in booking.requests {
-          is_met = sight.meets(request)
-          expect lines[top + 1 + at].contains("{if is_met { "✓" } else { "✗" }}  {request.wording}")
-          outcomes.add((request, is_met))
-        }
+        sight = check_marks(edit app, has_colors)
+        for request in booking.requests { outcomes.add((request, sight.meets(request))) }
       }
     }
   }
