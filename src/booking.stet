@@ -38,6 +38,7 @@ pub data Booking { occasion: Occasion, day: Day, requests: List<Request> }
 pub fn Booking.is_met_by(self, haircut: Haircut) -> Bool {
   claim never panics
   claim terminates
+  claim result == every request in @requests { request.is_met_by(Picture.of(haircut, @day)) }
 
   picture = Picture.of(haircut, @day)
   @requests.all(request => request.is_met_by(picture))
@@ -46,6 +47,7 @@ pub fn Booking.is_met_by(self, haircut: Haircut) -> Bool {
 pub fn all_met(bookings: [Booking], haircut: Haircut) -> Bool {
   claim never panics
   claim terminates
+  claim result == every booking in bookings { booking.is_met_by(haircut) }
 
   bookings.all(booking => booking.is_met_by(haircut))
 }

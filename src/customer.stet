@@ -10,14 +10,23 @@ import ./request { Request }
 // Customers are numbered from 1, and the later ones ask for more.
 pub type Number = Int where it >= 1
 
-// The bookings are in order of their days.
 pub type Customer { pub readonly solution: Haircut, pub readonly bookings: List<Booking> }
   // One haircut, which can be given, meets every request.
   claim all_met(@bookings, @solution)
+  // There's something to do, and no more than the screen has room for.
+  claim 2 <= @bookings.size <= 3
+  claim every booking in @bookings { 2 <= booking.requests.size <= 3 }
+  // The occasions come in order, each on a day of its own after the day in the chair.
+  claim every booking in @bookings { booking.day > 0 }
+  claim every at in 1..@bookings.size { @bookings[at - 1].day < @bookings[at].day }
 
 pub fn Customer.hair(self) -> Hair { @solution.hair }
 
 pub fn Customer.last_day(self) -> Day {
+  claim never panics
+  claim any booking in @bookings { booking.day == result }
+  claim every booking in @bookings { booking.day <= result }
+
   @bookings.last()?.day else panic("a customer has bookings")
 }
 
@@ -25,6 +34,10 @@ pub fn Customer.last_day(self) -> Day {
 type Slot { occasions: List<Occasion>, earliest: Day, latest: Day }
 
 fn slots_for(number: Number) -> List<Slot> {
+  claim 2 <= result.size <= 3
+  claim every slot in result { 0 < slot.earliest <= slot.latest }
+  claim every at in 1..result.size { result[at - 1].latest < result[at].earliest }
+
   if number == 1 {
     return [
       Slot { occasions: [:interview], earliest: 7, latest: 7 },
@@ -60,7 +73,13 @@ fn propose(edit rng: Rng, number: Number) -> Customer? {
   solution =
     random_haircut(edit rng, random_hair(edit rng, has_streak: number >= 3 and number % 2 == 1))
   var bookings = List<Booking>()
-  for slot in slots_for(number) {
+  slots = slots_for(number)
+  for done, slot in slots {
+    invariant bookings.size == done
+    invariant if done > 0 { bookings[done - 1].day <= slots[done - 1].latest }
+    invariant every at in 1..done { bookings[at - 1].day < bookings[at].day }
+    invariant every booking in bookings { booking.day > 0 and 2 <= booking.requests.size <= 3 }
+
     unused =
       slot.occasions.filter(occasion => bookings.all(booking => booking.occasion != occasion))
     day = rng.between(slot.earliest, slot.latest)
@@ -79,6 +98,7 @@ fn book(
   count: Size,
 ) -> Booking? {
   claim if result is some(booking) { booking.is_met_by(solution) }
+  claim if result is some(booking) { booking.day == day and booking.requests.size == count }
 
   picture = Picture.of(solution, day)
   for occasion in rng.sample(occasions, occasions.size) {
