@@ -35,8 +35,20 @@ pub type App {
 }
   // The player cuts the same hair that the requests came from.
   claim @haircut.hair == @customer.solution.hair
+  // Until the next customer is called, the requests stay as they are, and so does the haircut
+  // outside the chair.
+  claim every method {
+    if @number == old @number {
+      @customer == old @customer and (old @day == 0 or @haircut == old @haircut)
+    }
+  }
 
 pub fn App.new(seed: Int, number: Number) -> App {
+  claim result.seed == seed and result.number == number and result.day == 0
+  claim every lock: Lock {
+    result.haircut.snips_of(lock) == 0 and result.hint(lock) is none
+  }
+
   customer = Customer.new(seed, number)
   App { seed, number, customer, haircut: Haircut.uncut(customer.hair()) }
 }
@@ -44,14 +56,22 @@ pub fn App.new(seed: Int, number: Number) -> App {
 pub fn App.is_in_chair(self) -> Bool { @day == 0 }
 
 pub fn App.select(edit self, lock: Lock) {
+  claim identical(self, App { ..old self, selected: lock, refusal: none })
+
   @selected = lock
   @refusal = none
 }
 
 // The selection goes around the head, so the fringe comes after the temple.
-pub fn App.select_next(edit self) { @select(Lock.all[(Int(@selected) + 1) % lock_count]) }
+pub fn App.select_next(edit self) {
+  claim identical(self, App { ..old self, selected: @selected, refusal: none })
+
+  @select(Lock.all[(Int(@selected) + 1) % lock_count])
+}
 
 pub fn App.select_previous(edit self) {
+  claim identical(self, App { ..old self, selected: @selected, refusal: none })
+
   @select(Lock.all[(Int(@selected) + lock_count - 1) % lock_count])
 }
 
@@ -61,6 +81,15 @@ pub fn App.snip(edit self) {
   }
 
   claim if old @day > 0 { @haircut == old @haircut }
+
+  // In the chair it takes 10 mm off the selected lock and no other, unless less would be left.
+  claim (@refusal is none) == (@day == 0 and (old @haircut).length_on(0, @selected) >= 20)
+  claim every lock: Lock {
+    (old @haircut).length_on(0, lock) - @haircut.length_on(0, lock)
+      == if lock == @selected and @refusal is none { 10 } else { 0 }
+  }
+
+  claim identical(self, App { ..old self, haircut: @haircut, refusal: @refusal })
 
   @refusal = if not @is_in_chair() {
     :not_in_chair
@@ -74,6 +103,15 @@ pub fn App.snip(edit self) {
 pub fn App.take_back_snip(edit self) {
   claim if old @day > 0 { @haircut == old @haircut }
 
+  // In the chair it puts 10 mm back on the selected lock and no other, if that has been cut.
+  claim (@refusal is none) == (@day == 0 and (old @haircut).snips_of(@selected) > 0)
+  claim every lock: Lock {
+    @haircut.length_on(0, lock) - (old @haircut).length_on(0, lock)
+      == if lock == @selected and @refusal is none { 10 } else { 0 }
+  }
+
+  claim identical(self, App { ..old self, haircut: @haircut, refusal: @refusal })
+
   @refusal = if not @is_in_chair() {
     :not_in_chair
   } else if @haircut.take_back_snip(@selected) {
@@ -84,12 +122,21 @@ pub fn App.take_back_snip(edit self) {
 }
 
 pub fn App.ask_for_hint(edit self) {
+  claim every lock: Lock {
+    @hinted.has(lock) == (lock == @selected or (old @hinted).has(lock))
+  }
+
+  claim identical(self, App { ..old self, hinted: @hinted, refusal: none })
+
   @hinted.add(@selected)
   @refusal = none
 }
 
 // Hints all come from one haircut, so together they always work.
 pub fn App.hint(self, lock: Lock) -> Length? {
+  claim (result is not none) == @hinted.has(lock)
+  claim if result is some(length) { length == @customer.solution.length_on(0, lock) }
+
   if @hinted.has(lock) { @customer.solution.length_on(0, lock) } else { none }
 }
 
@@ -166,6 +213,11 @@ pub fn App.is_delighted(self) -> Bool {
 
 pub fn App.call_next_customer(edit self) {
   claim (@number != old @number) == (old self).is_delighted()
+  claim if (old self).is_delighted() {
+    identical(self, App.new(old @seed, old @number + 1))
+  } else {
+    identical(self, App { ..old self, refusal: :not_finished })
+  }
 
   if @is_delighted() { self = App.new(@seed, @number + 1) } else { @refusal = :not_finished }
 }
