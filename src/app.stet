@@ -35,6 +35,9 @@ pub type App {
 }
   // The player cuts the same hair that the requests came from.
   claim @haircut.hair == @customer.solution.hair
+  claim @day <= @customer.last_day()
+  // The day on the screen counts as seen, so its marks are never missing or out of date.
+  claim @day == 0 or @seen.get(@day) == @haircut
   // Until the next customer is called, the requests stay as they are, and so does the haircut
   // outside the chair.
   claim every method {
@@ -48,6 +51,8 @@ pub fn App.new(seed: Int, number: Number) -> App {
   claim every lock: Lock {
     result.haircut.snips_of(lock) == 0 and result.hint(lock) is none
   }
+
+  claim every day: Day { not result.seen.has(day) }
 
   customer = Customer.new(seed, number)
   App { seed, number, customer, haircut: Haircut.uncut(customer.hair()) }
@@ -140,7 +145,19 @@ pub fn App.hint(self, lock: Lock) -> Length? {
   if @hinted.has(lock) { @customer.solution.length_on(0, lock) } else { none }
 }
 
+// Says that the player last saw this day with the present haircut.
+pub spec fn App.has_seen(self, day: Day) -> Bool { @seen.get(day) == @haircut }
+
+// Says that `after` remembers what `before` had seen, and has seen nothing more but its own day.
+spec fn sees_only_today(before: App, after: App) -> Bool {
+  every day: Day {
+    day == after.day or after.seen.get(day) == before.seen.get(day)
+  }
+}
+
 fn App.go_to(edit self, day: Day) {
+  proved require day <= @customer.last_day()
+
   @day = day
   @seen[day] = @haircut
   @is_running = false
@@ -149,18 +166,21 @@ fn App.go_to(edit self, day: Day) {
 
 pub fn App.step_forward(edit self) {
   claim @haircut == old @haircut
+  claim @day == min(old @day + 1, @customer.last_day()) and sees_only_today(old self, self)
 
   if @day < @customer.last_day() { @go_to(@day + 1) }
 }
 
 pub fn App.step_back(edit self) {
   claim @haircut == old @haircut
+  claim @day == max(old @day - 1, 0) and sees_only_today(old self, self)
 
   if @day > 0 { @go_to(@day - 1) }
 }
 
 pub fn App.rewind(edit self) {
   claim @haircut == old @haircut and @day == 0
+  claim sees_only_today(old self, self)
 
   @go_to(0)
 }
@@ -168,6 +188,8 @@ pub fn App.rewind(edit self) {
 // Takes one step of a run, which stops at the next occasion.
 pub fn App.run_one_day(edit self) {
   claim @haircut == old @haircut
+  claim @day == min(old @day + 1, @customer.last_day()) and sees_only_today(old self, self)
+  claim @is_running == every booking in @customer.bookings { booking.day != @day }
 
   @step_forward()
   @is_running = @todays_booking() is none
@@ -176,10 +198,24 @@ pub fn App.run_one_day(edit self) {
 // Starts a run, or skips to the end of one. After the last occasion it goes back to the chair.
 pub fn App.go_on(edit self) {
   claim @haircut == old @haircut
+  claim terminates
+
+  // It never passes an occasion.
+  claim every booking in @customer.bookings { not (old @day < booking.day < @day) }
 
   if @day == @customer.last_day() { return @rewind() }
   if not @is_running { return @run_one_day() }
-  while @is_running { @run_one_day() }
+  while @is_running {
+    invariant @number == old @number and @customer == old @customer and @haircut == old @haircut
+    invariant if @is_running { @day < @customer.last_day() }
+    invariant every booking in @customer.bookings {
+      not (old @day < booking.day < @day + if @is_running { 1 } else { 0 })
+    }
+
+    decreases @customer.last_day() - @day
+
+    @run_one_day()
+  }
 }
 
 pub fn App.todays_booking(self) -> Booking? {
@@ -189,6 +225,13 @@ pub fn App.todays_booking(self) -> Booking? {
 pub fn App.verdict(self, booking: Booking, request: Request) -> Verdict {
   claim if result is :current(is_met) {
     is_met == request.is_met_by(Picture.of(@haircut, booking.day))
+  }
+
+  claim if booking.day == @day and @day > 0 { result is :current(_) }
+  claim (result is :current(_)) == @has_seen(booking.day)
+  claim (result is :unseen) == not @seen.has(booking.day)
+  claim if result is :outdated(was_met) and @seen.get(booking.day) is some(earlier) {
+    was_met == request.is_met_by(Picture.of(earlier, booking.day))
   }
 
   tried = @seen.get(booking.day) else return :unseen
@@ -206,6 +249,11 @@ pub fn App.is_delighted(self) -> Bool {
     every booking in @customer.bookings {
       every request in booking.requests { request.is_met_by(Picture.of(@haircut, booking.day)) }
     }
+  }
+
+  // A full set of up-to-date ticks is all that it takes.
+  claim result == every booking in @customer.bookings {
+    every request in booking.requests { @verdict(booking, request) == :current(true) }
   }
 
   @has_seen_every_booking() and all_met(@customer.bookings, @haircut)
