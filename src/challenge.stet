@@ -1,21 +1,45 @@
 // Decides whether a customer's requests make a good puzzle.
 import ./booking { Booking, all_met }
-import ./hair { Hair, Haircut, Lock, longest_on_arrival, shortest, snip_length }
+import ./hair { Hair, Haircut, Lock, Snips, longest_on_arrival, snip_length, trimmed }
 
-// The haircuts that take no thought: clippers all over, or the same amount off everywhere.
-fn lazy_haircuts(hair: Hair) -> List<Haircut> {
-  var haircuts = List<Haircut>()
-  for amount in 0..longest_on_arrival by snip_length {
-    var clipped = Haircut.uncut(hair), trimmed = Haircut.uncut(hair)
-    for lock in Lock.all {
-      clipped.trim_to(lock, shortest + amount)
-      trimmed.trim_to(lock, hair.length_of(lock) - amount)
-    }
+type Amount = Int where 0 <= it <= longest_on_arrival
 
-    haircuts.extend([clipped, trimmed])
+pub fn clipped_to(hair: Hair, length: Amount) -> Haircut {
+  claim result.hair == hair
+  claim every lock: Lock {
+    result.length_on(0, lock) == trimmed(hair.length_of(lock), length)
   }
 
-  haircuts
+  var haircut = Haircut.uncut(hair)
+  for lock in Lock.all { haircut.trim_to(lock, length) }
+  haircut
+}
+
+pub fn shortened_by(hair: Hair, amount: Amount) -> Haircut {
+  claim result.hair == hair
+  claim every lock: Lock {
+    result.length_on(0, lock) == trimmed(hair.length_of(lock), hair.length_of(lock) - amount)
+  }
+
+  var haircut = Haircut.uncut(hair)
+  for lock in Lock.all { haircut.trim_to(lock, hair.length_of(lock) - amount) }
+  haircut
+}
+
+// Returns whether a haircut that takes no thought would do: clippers all over, or the same amount
+// off everywhere, which may be nothing.
+pub fn has_lazy_answer(bookings: [Booking], hair: Hair) -> Bool {
+  claim result == any snips: Snips {
+    all_met(bookings, clipped_to(hair, snips * snip_length))
+      or all_met(bookings, shortened_by(hair, snips * snip_length))
+  }
+
+  for snips in 0..=longest_on_arrival / snip_length {
+    if all_met(bookings, clipped_to(hair, snips * snip_length)) { return true }
+    if all_met(bookings, shortened_by(hair, snips * snip_length)) { return true }
+  }
+
+  false
 }
 
 // The haircuts that differ from this one at a single lock.
@@ -37,7 +61,7 @@ fn matters(booking: Booking, bookings: [Booking], haircuts: [Haircut]) -> Bool {
 }
 
 pub fn is_worth_playing(bookings: [Booking], solution: Haircut) -> Bool {
-  if lazy_haircuts(solution.hair).any(haircut => all_met(bookings, haircut)) { return false }
+  if has_lazy_answer(bookings, solution.hair) { return false }
   rivals = near_misses(solution)
   bookings.all(booking => matters(booking, bookings, rivals))
 }

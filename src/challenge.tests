@@ -22,3 +22,14 @@ test "a puzzle needs locks of different lengths, and every booking has to matter
   expect not is_good([:brow_clear], [:brow_grazed])  // Clippers would do.
   expect not is_good([:brow_clear, :ear_hidden], [:ear_hidden])
 }
+
+test "it's no puzzle if the same amount off everywhere would do, though clippers wouldn't" {
+  var hair = even_hair(160)
+  for lock in [Lock.fringe, Lock.forelock] { hair.lengths[Int(lock)] = 90 }
+  bookings = [Booking { occasion: :interview, day: 1, requests: [:brow_clear, :past_collar] }]
+  for length in 0..=160 { expect not all_met(bookings, clipped_to(hair, length)) }
+
+  solution = shortened_by(hair, 40)
+  expect all_met(bookings, solution) and matters(bookings[0], bookings, near_misses(solution))
+  expect not is_worth_playing(bookings, solution)
+}

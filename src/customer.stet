@@ -61,6 +61,8 @@ table requests_per_booking(number: Number) -> Size {
 
 // The same seed and number always give the same customer.
 pub fn Customer.new(seed: Int, number: Number) -> Customer {
+  claim not challenge.has_lazy_answer(result.bookings, result.hair())
+
   var rng = random.stream(seed, number)
   loop {
     customer = propose(edit rng, number) else continue

@@ -14,6 +14,7 @@ test "a customer has different occasions in order, with sensible requests, and n
   customer = Customer.new(each(-1, 0, Int.max_value()), number)
   expect customer.bookings.size == if number <= 3 { 2 } else { 3 }
   expect not all_met(customer.bookings, Haircut.uncut(customer.hair()))
+  expect (customer.hair().streak is none) == (number is 1 | 2 | 4 | 6)
   for at, booking in customer.bookings {
     expect booking.day > 0 and booking.is_met_by(customer.solution)
     for earlier in customer.bookings[..at] {
@@ -24,5 +25,18 @@ test "a customer has different occasions in order, with sensible requests, and n
     expect topics.size == booking.requests.size
       and topics.size == if number is 1 | 4 { 2 } else { 3 }
     if topics.has(:streak) { expect customer.hair().streak is not none }
+  }
+}
+
+test "no customer is satisfied by clippers, or by the same amount off everywhere" {
+  set_time_limit(120s)
+  customer = Customer.new(each(0..5), each(1..=5))
+  var evenly = Haircut.uncut(customer.hair()), clipped = Haircut.uncut(customer.hair())
+  for round in 1..=16 {
+    expect not all_met(customer.bookings, evenly) and not all_met(customer.bookings, clipped)
+    for lock in Lock.all {
+      _ = evenly.snip(lock)
+      if clipped.length_on(0, lock) > 160 - 10 * round { _ = clipped.snip(lock) }
+    }
   }
 }

@@ -81,9 +81,24 @@ pub fn Haircut.snip(edit self, lock: Lock) -> Bool {
   true
 }
 
+// What's left of a lock that's `from` long, once it's been snipped down to `to` or as near as it
+// goes.
+pub spec fn trimmed(from: Int, to: Int) -> Int {
+  from - snip_length * min(max(from - to, 0).ceil_div(snip_length), (from - shortest) / snip_length)
+}
+
 // Snips until the lock is no longer than `length`, or is as short as the scissors go.
 pub fn Haircut.trim_to(edit self, lock: Lock, length: Int) {
-  while @length_on(0, lock) > length and @snip(lock) {}
+  claim @hair == old @hair
+  claim every other: Lock {
+    other == lock or @snips_of(other) == (old self).snips_of(other)
+  }
+
+  claim @length_on(0, lock) == trimmed((old self).length_on(0, lock), length)
+
+  while @length_on(0, lock) > length and @snip(lock) {
+    invariant trimmed(@length_on(0, lock), length) == trimmed((old self).length_on(0, lock), length)
+  }
 }
 
 // Returns false if the lock hasn't been snipped.
