@@ -125,6 +125,16 @@ pub proof fn grows_by_its_own_amount(haircut: Haircut, lock: Lock, day: Day) {
     == haircut.hair.growth_of(lock)
 }
 
+pub proof fn cowlick_never_skips_its_awkward_length(haircut: Haircut, day: Day) {
+  require day < last_day
+  require haircut.length_on(day, haircut.hair.cowlick) < haircut.hair.awkward_length
+  require haircut.length_on(day + 1, haircut.hair.cowlick) >= haircut.hair.awkward_length
+  claim haircut.hair.is_awkward(
+    haircut.hair.cowlick,
+    haircut.length_on(day + 1, haircut.hair.cowlick),
+  )
+}
+
 // With `snip`'s claims, this says that any haircut can be reached from uncut hair, a snip at a
 // time.
 pub proof fn scissors_reach_any_haircut(so_far: Haircut, wanted: Haircut, lock: Lock) {

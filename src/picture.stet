@@ -1,6 +1,6 @@
 // The shape of a haircut on a given day. The screen paints this picture and requests are judged
 // from it, so the two can't disagree.
-import ./hair { Day, Haircut, Length, Lock, lock_count }
+import ./hair { Day, Hair, Haircut, Length, Lock, lock_count }
 import ./portrait { Part, pixel_count }
 import ./strokes { Pose }
 
@@ -35,6 +35,12 @@ fn choose_pose(length: Length, is_awkward: Bool, is_under_another: Bool) -> Pose
   if is_under_another { :held_down } else { :standing }
 }
 
+// The cowlick springs up for a span of 10 mm. Otherwise a lock falls from 50 mm, and no sooner.
+spec fn suits(pose: Pose, hair: Hair, lock: Lock, length: Int) -> Bool {
+  if lock == hair.cowlick and 0 <= length - hair.awkward_length < 10 { return pose is :sprung }
+  if length >= 50 { pose is :falling } else { pose is :standing | :held_down }
+}
+
 fn bare_pixels() -> [Pixel; pixel_count] {
   var pixels = [Pixel.bare(:air); pixel_count]
   for at, part in portrait.parts { pixels[at] = :bare(part) }
@@ -44,6 +50,10 @@ fn bare_pixels() -> [Pixel; pixel_count] {
 pub fn Picture.of(haircut: Haircut, day: Day) -> Picture {
   claim never panics
   claim terminates
+  claim result.streak == haircut.hair.streak
+  claim every lock: Lock {
+    suits(result.pose_of(lock), haircut.hair, lock, haircut.length_on(day, lock))
+  }
 
   var picture = Picture {
     pixels: bare_pixels(),
