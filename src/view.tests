@@ -246,3 +246,65 @@ test "no keys break the game, or change the hair outside the chair" (choices: Li
     }
   }
 }
+
+type Press = pick(Lock) | arrow_up | arrow_down | snip | take_back | hint | forward | back | rewind
+type Presses = List<(Press, u8)> where it.size <= 20
+
+const arrival_lengths: List<Int> = [160, 100, 140, 140, 90, 150, 160, 130, 140]
+const daily_growth: List<Int> = [3, 4, 2, 1, 1, 4, 4, 1, 2]
+
+// The first game, as README.md describes its keys.
+type Model { lengths: List<Int>, selected: Int = 0, day: Int = 0 }
+
+fn Model.press(edit self, press: Press) {
+  match press {
+    :pick(lock) => @selected = Int(lock)
+    :arrow_up => @selected = (@selected + 8) % 9
+    :arrow_down => @selected = (@selected + 1) % 9
+    :snip if @day == 0 => @lengths[@selected] = max(@lengths[@selected] - 10, 10)
+    :take_back if @day == 0 =>
+      @lengths[@selected] = min(@lengths[@selected] + 10, arrival_lengths[@selected])
+    :forward => @day = min(@day + 1, 30)
+    :back => @day = max(@day - 1, 0)
+    :rewind => @day = 0
+    :snip | :take_back | :hint => {}
+  }
+}
+
+fn key_for(press: Press) -> Text {
+  match press {
+    :pick(lock) => "{Int(lock) + 1}"
+    :arrow_up => up
+    :arrow_down => down
+    :snip => " "
+    :take_back => "u"
+    :hint => "h"
+    :forward => right
+    :back => left
+    :rewind => "r"
+  }
+}
+
+fn numbers_after(title: Str, line: Str) -> List<Int> {
+  (_, some(rest)) = line.cut_text(title) else panic("the row has no title")
+  rest.words().map(word => word.to_int() else panic("that isn't a number"))
+}
+
+test "the lengths on the screen follow a plain model of the keys" (presses: Presses) {
+  set_time_limit(120s)
+  var app = first_game(), model = Model { lengths: arrival_lengths }
+  for (press, repeats) in presses {
+    // A key is often held down, so that the runs reach the shortest length and the last day.
+    count = 1 + Int(repeats) % 16
+    for _ in 0..count { model.press(press) }
+    screen = play(edit app, key_for(press).repeat(count)).text()
+    lines = screen.lines()
+    expect numbers_after("a day", lines[locks_top + 2]) == daily_growth
+    expect numbers_after("mm", lines[locks_top + 1])
+      == List.filled_by(9, at => model.lengths[at] + daily_growth[at] * model.day)
+    expect lines[timeline_top].starts_with(
+      if model.day == 0 { "In the chair" } else { "Day {model.day} " }
+    )
+    expect screen.contains(" {Lock.all[model.selected].title}: ")
+  }
+}
