@@ -206,7 +206,6 @@ pub fn App.go_on(edit self) {
   if @day == @customer.last_day() { return @rewind() }
   if not @is_running { return @run_one_day() }
   while @is_running {
-    invariant @number == old @number and @customer == old @customer and @haircut == old @haircut
     invariant if @is_running { @day < @customer.last_day() }
     invariant every booking in @customer.bookings {
       not (old @day < booking.day < @day + if @is_running { 1 } else { 0 })

@@ -96,9 +96,7 @@ pub fn Haircut.trim_to(edit self, lock: Lock, length: Int) {
 
   claim @length_on(0, lock) == trimmed((old self).length_on(0, lock), length)
 
-  while @length_on(0, lock) > length and @snip(lock) {
-    invariant trimmed(@length_on(0, lock), length) == trimmed((old self).length_on(0, lock), length)
-  }
+  while @length_on(0, lock) > length and @snip(lock) {}
 }
 
 // Returns false if the lock hasn't been snipped.

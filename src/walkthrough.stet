@@ -36,11 +36,6 @@ fn cut_to_hint(edit app: App, lock: Lock) {
   app.ask_for_hint()
   wanted = app.hint(lock) else panic("there's no hint")
   while app.haircut.length_on(0, lock) != wanted {
-    invariant app.day == 0 and app.selected == lock and app.customer == old app.customer
-    invariant every other: Lock {
-      other == lock or app.haircut.snips_of(other) == (old app.haircut).snips_of(other)
-    }
-
     decreases (app.haircut.length_on(0, lock) - wanted).abs()
 
     if app.haircut.length_on(0, lock) > wanted { app.snip() } else { app.take_back_snip() }
@@ -54,7 +49,6 @@ pub fn step_to_the_end(edit app: App) {
   claim app.customer == old app.customer
 
   while app.day < app.customer.last_day() {
-    invariant app.customer == old app.customer and app.haircut == old app.haircut
     invariant every day in 1..=app.day { app.has_seen(day) }
     decreases app.customer.last_day() - app.day
 
