@@ -1,5 +1,5 @@
 // A second judge, written from the requests' wording. It goes by the drawing of a head, and not
-// by the picture or its poses.
+// by the picture or the table of locks.
 import extra/tui { Color, Frame }
 import ./hair { Lock }
 import ./paint { Palette }
