@@ -25,6 +25,13 @@ test "the nape reaches the collar and then passes it" {
   expect met(:back, picture_of([(:nape, 110)])) == [:past_collar]
 }
 
+test "a fringe that ends beside the collar hasn't passed it" {
+  var hair = Hair { ..even_hair(10), growth: [1; 9] }
+  hair.lengths[Int(Lock.fringe)] = 160
+  hair.growth[Int(Lock.fringe)] = 2
+  expect met(:back, Picture.of(Haircut.uncut(hair), 37)) == [:on_collar]
+}
+
 test "standing locks and a sprung cowlick stick up" {
   expect met(:outline, picture_of([])) == [:spiky]
   expect met(:outline, Picture.of(Haircut.uncut(even_hair(60)), 0)) == [:smooth]
