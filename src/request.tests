@@ -1,5 +1,5 @@
 import ./hair { Day, Hair, Haircut }
-import ./samples { even_hair, picture_of }
+import ./samples { even_hair, picture_of, picture_of_one }
 
 fn met(topic: Topic, picture: Picture) -> List<Request> {
   Request.all.filter(request => request.topic == topic and request.is_met_by(picture))
@@ -30,6 +30,34 @@ test "a fringe that ends beside the collar hasn't passed it" {
   hair.lengths[Int(Lock.fringe)] = 160
   hair.growth[Int(Lock.fringe)] = 2
   expect met(:back, Picture.of(Haircut.uncut(hair), 37)) == [:on_collar]
+}
+
+// This goes by where the collar is, and not by what's behind the hair.
+fn hangs_below_the_collar(picture: Picture) -> Bool {
+  for at, part in portrait.parts {
+    below = at + portrait.width
+    is_lower_edge = part is :collar and portrait.parts[below] is not :collar
+    if is_lower_edge and picture.pixels[below] is :hair(_) { return true }
+  }
+
+  false
+}
+
+test "a lock of any length is past the collar just when it hangs below the collar's edge" {
+  lock = each(Lock.all)
+  whole_collar = portrait.parts.count(part => part is :collar)
+  for length in 10..=328 {
+    picture = picture_of_one(lock, length)
+    expected = if hangs_below_the_collar(picture) {
+      Request.past_collar
+    } else if picture.pixels.count(pixel => pixel is :bare(:collar)) < whole_collar {
+      Request.on_collar
+    } else {
+      Request.off_collar
+    }
+
+    expect met(:back, picture) == [expected]
+  }
 }
 
 test "standing locks and a sprung cowlick stick up" {

@@ -2,7 +2,7 @@
 import random { Rng }
 import extra/tui { Color, Frame, Style }
 import ./app { App }
-import ./hair { ChairLength, Day, Hair, Haircut, Lock }
+import ./hair { ChairLength, Day, Hair, Haircut, Length, Lock }
 import ./picture { Picture }
 
 pub fn even_hair(length: ChairLength) -> Hair {
@@ -13,6 +13,15 @@ pub fn even_hair(length: ChairLength) -> Hair {
 pub fn picture_of(lengths: [(Lock, ChairLength)], day: Day = 0) -> Picture {
   var hair = even_hair(10)
   for (lock, length) in lengths { hair.lengths[Int(lock)] = length }
+  Picture.of(Haircut.uncut(hair), day)
+}
+
+// One lock has this length, which may take weeks to reach, and the rest are as short as can be.
+pub fn picture_of_one(lock: Lock, length: Length, streak: Lock? = none) -> Picture {
+  day = max(length - 160, 0).ceil_div(4)
+  var hair = Hair { ..even_hair(10), growth: [1; 9], streak }
+  hair.growth[Int(lock)] = 4
+  hair.lengths[Int(lock)] = length - 4 * day
   Picture.of(Haircut.uncut(hair), day)
 }
 

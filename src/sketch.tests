@@ -1,5 +1,5 @@
 import ./hair { Hair, Haircut }
-import ./samples { even_hair, picture_of, random_pictures }
+import ./samples { even_hair, picture_of, picture_of_one, random_pictures }
 import ./sight { Sight }
 
 test "the eye, the ear and the streak are drawn until hair hides them" {
@@ -20,15 +20,8 @@ test "every request is judged as the characters look" (seed: Int) {
 test "each lock is judged as the characters look, at every length that it can have" {
   set_time_limit(120s)
   lock = each(Lock.all)
-  var hair = even_hair(10)
-  hair.streak = each(none, some(lock))
-  hair.growth = [1; 9]
-  hair.growth[Int(lock)] = 4
-  for length in 10..=328 {
-    day = max(length - 160, 0).ceil_div(4)
-    hair.lengths[Int(lock)] = length - 4 * day
-    expect_judged_as_drawn(Picture.of(Haircut.uncut(hair), day))
-  }
+  streak = each(none, some(lock))
+  for length in 10..=328 { expect_judged_as_drawn(picture_of_one(lock, length, streak)) }
 }
 
 test "the tip of a streak is drawn, even if it shares its cells with the ear" {
