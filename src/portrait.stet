@@ -25,7 +25,8 @@ pub table Part | letter: u8 {
   clothes      | 'g'
 }
 
-// Each letter is a pixel, and a pixel is about a centimeter.
+// Each letter is a pixel, and a pixel is about a centimeter. Hair on the clothes counts as past the
+// collar, so a lock mustn't be able to reach them any other way.
 const drawing = """
   ......................................
   ......................................
@@ -59,7 +60,7 @@ const drawing = """
   .............ddddddddd.fffff..........
   ..........ccccccdddddd................
   .........cccccccccccdcc...............
-  ........ggggggggccccccccg.............
+  ........ggggggggcccccccc..............
   ......gggggggggggggccccgggg...........
   ....gggggggggggggggggggggggg..........
   ...gggggggggggggggggggggggggg.........
