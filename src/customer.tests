@@ -9,6 +9,11 @@ test "a seed and a number decide the customer" {
   expect Customer.new(1, 2) != Customer.new(2, 2) and Customer.new(1, 2) != Customer.new(1, 3)
 }
 
+test "locks grow at different rates, even if the first ones drawn all came out alike" {
+  (seed, number) = each((34654, 1), (23504, 2), (28751, 2))
+  expect Set.of(Customer.new(seed, number).hair().growth).size > 1
+}
+
 test "a customer has different occasions in order, with sensible requests, and needs a haircut" {
   number = each(1, 2, 3, 4, 5, 6, Int.max_value())
   customer = Customer.new(each(-1, 0, Int.max_value()), number)
