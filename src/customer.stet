@@ -13,6 +13,8 @@ pub type Number = Int where it >= 1
 pub type Customer { pub readonly solution: Haircut, pub readonly bookings: List<Booking> }
   // One haircut, which can be given, meets every request.
   claim all_met(@bookings, @solution)
+  // The locks don't all grow at the same rate.
+  claim any lock: Lock { @solution.hair.growth_of(lock) != @solution.hair.growth_of(:fringe) }
   // There's something to do, and no more than the screen has room for.
   claim 2 <= @bookings.size <= 3
   claim every booking in @bookings { 2 <= booking.requests.size <= 3 }
