@@ -14,7 +14,9 @@ pub type Customer { pub readonly solution: Haircut, pub readonly bookings: List<
   // One haircut, which can be given, meets every request.
   claim all_met(@bookings, @solution)
   // The locks don't all grow at the same rate.
-  claim any lock: Lock { @solution.hair.growth_of(lock) != @solution.hair.growth_of(:fringe) }
+  claim any lock: Lock {
+    @solution.hair.growth_of(lock) != @solution.hair.growth_of(:fringe)
+  }
   // There's something to do, and no more than the screen has room for.
   claim 2 <= @bookings.size <= 3
   claim every booking in @bookings { 2 <= booking.requests.size <= 3 }
@@ -72,7 +74,8 @@ pub fn Customer.new(seed: Int, number: Number) -> Customer {
   }
 }
 
-// Returns none if the haircut that it happened on doesn't suit enough occasions.
+// Returns none if the haircut that it happened on doesn't suit enough occasions, or if all of the
+// locks grow alike.
 fn propose(edit rng: Rng, number: Number) -> Customer? {
   solution =
     random_haircut(edit rng, random_hair(edit rng, has_streak: number >= 3 and number % 2 == 1))
@@ -90,6 +93,8 @@ fn propose(edit rng: Rng, number: Number) -> Customer? {
     bookings.push(try book(edit rng, unused, day, solution, requests_per_booking(number)))
   }
 
+  hair = solution.hair
+  if Lock.all.all(lock => hair.growth_of(lock) == hair.growth_of(:fringe)) { return none }
   Customer { solution, bookings }
 }
 
