@@ -1,7 +1,7 @@
 import extra/tui { Color }
 import ./hair { Day, Hair, Haircut, Lock }
 import ./looks
-import ./samples { colors_in, even_hair, random_pictures }
+import ./samples { colors_in, even_hair, picture_of_one, random_pictures, stands_out }
 import ./sight { Sight }
 
 test "every pixel is painted in its own place" (hair: Hair, day: Day) {
@@ -32,4 +32,14 @@ test "a tuft can be told from the tip of a lock that's about to hold it down" {
     hair.lengths[Int(long)] = length + extra
     expect_judged_as_painted(Picture.of(Haircut.uncut(hair), 4), looks.palette(0, 1, false, none))
   }
+}
+
+test "the last sliver of an eye can be seen under a white fringe" {
+  picture = picture_of_one(:fringe, 92, streak: :fringe)
+  (sliver, above) = (position(26, 19), position(26, 18))
+  expect picture.pixels[sliver] == :bare(:eye_white) and picture.pixels[above] == :hair(:fringe)
+
+  colors = colors_in(draw(picture, looks.palette(17, 5, false, none)))
+  expect (colors[sliver], colors[above]) is (:numbered(eye), :numbered(fringe))
+    and stands_out(eye, against: fringe)
 }

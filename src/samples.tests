@@ -1,4 +1,5 @@
 // Helpers that several modules' tests share.
+import colors as srgb
 import random { Rng }
 import extra/tui { Color, Frame, Style }
 import ./app { App }
@@ -52,6 +53,25 @@ pub fn colors_in(frame: Frame) -> List<Color> {
   }
 
   colors
+}
+
+// Returns the color that a terminal shows for a number from 16 up.
+fn shown_for(number: u8) -> srgb.Color {
+  if number >= 232 {
+    gray = 8 + 10 * (number - 232)
+    return srgb.rgb(gray, gray, gray)
+  }
+
+  levels: [u8; 6] = [0, 95, 135, 175, 215, 255]
+  at = number - 16
+  srgb.rgb(levels[at / 36], levels[at / 6 % 6], levels[at % 6])
+}
+
+// Returns whether one pixel of a color can be picked out against the other. In Oklab, black and
+// white are 1 apart, and two large patches can just be told apart at 0.02.
+pub fn stands_out(color: u8, against: u8) -> Bool {
+  (a, b) = (shown_for(color).to_oklab(), shown_for(against).to_oklab())
+  ((a.0 - b.0).powi(2) + (a.1 - b.1).powi(2) + (a.2 - b.2).powi(2)).sqrt() >= 0.08
 }
 
 pub fn recut(edit app: App, wanted: Haircut) {
