@@ -9,7 +9,7 @@ const names: List<Text> = [
   "Amara", "Leif",
 ]
 
-const fair = SkinColors { skin: 223, shadow: 180, ear: 216, inner_ear: 173, lips: 167 }
+const fair = SkinColors { skin: 223, shadow: 180, ear: 216, inner_ear: 174, lips: 167 }
 const tan = SkinColors { skin: 180, shadow: 137, ear: 174, inner_ear: 131, lips: 131 }
 const brown = SkinColors { skin: 137, shadow: 95, ear: 173, inner_ear: 95, lips: 88 }
 
@@ -27,8 +27,8 @@ table scene_of(occasion: Occasion) -> Scene {
   :interview => Scene { backdrop: 110, clothes: 18 }
   :wedding   => Scene { backdrop: 182, clothes: 89 }
   :passport  => Scene { backdrop: 152, clothes: 29 }
-  :gig       => Scene { backdrop: 149, clothes: 90 }
-  :date      => Scene { backdrop: 175, clothes: 23 }
+  :gig       => Scene { backdrop: 149, clothes: 126 }
+  :date      => Scene { backdrop: 175, clothes: 58 }
   :party     => Scene { backdrop: 141, clothes: 35 }
   :poetry    => Scene { backdrop: 103, clothes: 22 }
   :lunch     => Scene { backdrop: 151, clothes: 68 }

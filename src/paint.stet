@@ -17,7 +17,8 @@ pub data Palette { hair: HairColors, face: SkinColors, scene: Scene }
 
 const white: u8 = 231
 const black: u8 = 16
-const cream: u8 = 230
+const pale_blue: u8 = 153  // A white eye would be lost in a white streak, or taken for one.
+const cream: u8 = 229
 const silver: u8 = 255
 const highlight: u8 = 205
 
@@ -29,7 +30,7 @@ pub fn Palette.of_part(self, part: Part) -> u8 {
     :shadow => @face.shadow
     :ear => @face.ear
     :inner_ear => @face.inner_ear
-    :eye_white => white
+    :eye_white => pale_blue
     :pupil => black
     :lips => @face.lips
     :collar => cream
