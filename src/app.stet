@@ -45,9 +45,14 @@ pub type App {
       @customer == old @customer and (old @day == 0 or @haircut == old @haircut)
     }
   }
+  // Nothing sends a customer away with a request unmet.
+  claim every method {
+    @number == old @number or all_met(old @customer.bookings, old @haircut)
+  }
 
 pub fn App.new(seed: Int, number: Number) -> App {
   claim result.seed == seed and result.number == number and result.day == 0
+  claim result.customer == Customer.new(seed, number)
   claim every lock: Lock {
     result.haircut.snips_of(lock) == 0 and result.hint(lock) is none
   }
@@ -202,6 +207,20 @@ pub fn App.go_on(edit self) {
 
   // It never passes an occasion.
   claim every booking in @customer.bookings { not (old @day < booking.day < @day) }
+  claim if old @day == @customer.last_day() {
+    @day == 0
+  } else if old @is_running {
+    @day > old @day and any booking in @customer.bookings { booking.day == @day }
+  } else {
+    @day == old @day + 1
+  }
+
+  claim @is_running == (@day > 0 and every booking in @customer.bookings { booking.day != @day })
+
+  // It marks no day that it doesn't reach, and forgets none.
+  claim every day: Day {
+    day == @day or old @day < day < @day or @seen.get(day) == (old @seen).get(day)
+  }
 
   if @day == @customer.last_day() { return @rewind() }
   if not @is_running { return @run_one_day() }
@@ -209,6 +228,10 @@ pub fn App.go_on(edit self) {
     invariant if @is_running { @day < @customer.last_day() }
     invariant every booking in @customer.bookings {
       not (old @day < booking.day < @day + if @is_running { 1 } else { 0 })
+    }
+
+    invariant every day: Day {
+      old @day < day <= @day or @seen.get(day) == (old @seen).get(day)
     }
 
     decreases @customer.last_day() - @day
