@@ -5,6 +5,8 @@ import ./hair { Hair, Haircut, Lock, Snips, longest_on_arrival, snip_length, tri
 type Amount = Int where 0 <= it <= longest_on_arrival
 
 pub fn clipped_to(hair: Hair, length: Amount) -> Haircut {
+  claim never panics
+  claim terminates
   claim result.hair == hair
   claim every lock: Lock {
     result.length_on(0, lock) == trimmed(hair.length_of(lock), length)
@@ -16,6 +18,8 @@ pub fn clipped_to(hair: Hair, length: Amount) -> Haircut {
 }
 
 pub fn shortened_by(hair: Hair, amount: Amount) -> Haircut {
+  claim never panics
+  claim terminates
   claim result.hair == hair
   claim every lock: Lock {
     result.length_on(0, lock) == trimmed(hair.length_of(lock), hair.length_of(lock) - amount)
@@ -29,6 +33,8 @@ pub fn shortened_by(hair: Hair, amount: Amount) -> Haircut {
 // Returns whether a haircut that takes no thought would do: clippers all over, or the same amount
 // off everywhere, which may be nothing.
 pub fn has_lazy_answer(bookings: [Booking], hair: Hair) -> Bool {
+  claim never panics
+  claim terminates
   claim result == any snips: Snips {
     all_met(bookings, clipped_to(hair, snips * snip_length))
       or all_met(bookings, shortened_by(hair, snips * snip_length))

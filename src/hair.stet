@@ -89,6 +89,7 @@ pub spec fn trimmed(from: Int, to: Int) -> Int {
 
 // Snips until the lock is no longer than `length`, or is as short as the scissors go.
 pub fn Haircut.trim_to(edit self, lock: Lock, length: Int) {
+  claim terminates
   claim @hair == old @hair
   claim every other: Lock {
     other == lock or @snips_of(other) == (old self).snips_of(other)
@@ -96,7 +97,9 @@ pub fn Haircut.trim_to(edit self, lock: Lock, length: Int) {
 
   claim @length_on(0, lock) == trimmed((old self).length_on(0, lock), length)
 
-  while @length_on(0, lock) > length and @snip(lock) {}
+  while @length_on(0, lock) > length and @snip(lock) {
+    decreases @length_on(0, lock)
+  }
 }
 
 // Returns false if the lock hasn't been snipped.
