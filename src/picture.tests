@@ -1,5 +1,5 @@
 import ./hair { Hair }
-import ./samples { even_hair, picture_of }
+import ./samples { even_hair, picture_of, picture_of_one }
 
 fn rows_of(picture: Picture, lock: Lock) -> (Int, Int) {
   first = picture.pixels.find(:hair(lock)) else panic("the lock is hidden")
@@ -27,6 +27,18 @@ test "a long lock falls over its short neighbor, holds it down and hides it" {
   expect picture_of([(lower, 30)]).shows(lower)
   picture = picture_of([(upper, 160), (lower, 30)])
   expect picture.pose_of(lower) == :held_down and not picture.shows(lower)
+}
+
+test "a short lock is held down just when a long one reaches its root, whichever is drawn first" {
+  long = each(Lock.all)
+  for length in 50..=328 {
+    picture = picture_of_one(long, length)
+    if picture.pose_of(long) is :sprung { continue }
+    reached = strokes.covered_by(long, length, :falling)
+    for short in Lock.all.filter(lock => picture.pose_of(lock) is :standing | :held_down) {
+      expect (picture.pose_of(short) is :held_down) == reached[strokes.root_position(short)]
+    }
+  }
 }
 
 test "a lock that's long enough shows below the one that lies on it" {
