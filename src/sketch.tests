@@ -47,3 +47,10 @@ test "away from the signs, the blocks have the hair's exact outline" (seed: Int)
     expect (pixel is :hair(_)) == (drawn == '█' or drawn == if row % 2 == 0 { '▀' } else { '▄' })
   }
 }
+
+test "hair that's only beside something that's judged leaves its sign alone" {
+  feature = each(Feature.brow, Feature.eye, Feature.ear, Feature.collar, Feature.clothes)
+  bare = Half { feature, has_hair: false }
+  beside = Half { feature: each(Feature.air, Feature.skin, Feature.scalp), has_hair: true }
+  expect cell_of(bare, beside) == :whole(feature) and cell_of(beside, bare) == :whole(feature)
+}
