@@ -6,7 +6,7 @@ A barber's puzzle for the terminal. A customer wants to look tidy for an intervi
     tmp/main
     tmp/main --seed 1 --customer 5
 
-The seed and the customer's number are at the top of the screen, and give the same puzzle again. The terminal has to be at least 80 by 24. With fewer than 256 colors, or with `NO_COLOR`, the head is drawn in characters. There the eyebrow is `~`, the eye `o`, the ear `@`, the collar `=` and the clothes `#`, and each sign stays until hair covers what it stands for. A half-covered `o` is `u`, and a half-covered `@` is `a`. White hair is `▒`, and a lock that sticks up has `↑` at its root.
+The seed and the customer's number are at the top of the screen, and give the same puzzle again. The terminal has to be at least 80 by 24. With fewer than 256 colors, or with `NO_COLOR`, the head is drawn in characters. There the eyebrow is `~`, the eye `o`, the ear `@`, the collar `=` and the clothes `#`, and each sign stays until hair is on what it stands for. A half-covered `o` is `u`, and a half-covered `@` is `a`. White hair is `▒`, and a lock that sticks up has `↑` at its root.
 
 | Key | What it does |
 |-|-|
@@ -24,23 +24,26 @@ The seed and the customer's number are at the top of the screen, and give the sa
 Each lock grows by its own 1 to 4 mm a day. Under 50 mm it stands up, unless a long lock lies on its root. From 50 mm it falls over its neighbors. One lock is a cowlick, which springs up at one awkward length.
 
 ## What's proved
-The proofs cover the rules and the state of a game. They stop short of the keyboard, the screen and the pixels that a lock covers. Those about a new customer suppose that the search for one ends.
+The proofs cover the rules and the state of a game. They stop short of the keyboard, the screen, the shape of a single lock and what a request means. Those about a new customer suppose that the search for one ends.
 
 - In the chair, a snip takes 10 mm off the selected lock and no other, unless less than 10 mm would be left. Taking one back puts 10 mm on again, and no lock leaves the chair longer than it came in.
 - Nothing changes a customer's haircut outside the chair. Nor does picking a lock, asking for a hint, moving through the days or a refused call for the next customer.
-- Each lock grows by the same whole number of millimeters every day.
+- Each lock grows by its own whole number of millimeters every day, and no customer's locks all grow alike.
 - A lock counts as falling from 50 mm, and the cowlick as sprung for just its awkward 10 mm, which it can't grow past overnight.
-- Every customer has two or three occasions with two or three requests each. They're on different days, in order, and the player can step to them all. Running on never passes one.
+- A day's picture has hair just where the locks reach with that day's lengths.
+- Every customer has two or three occasions with two or three requests each. They're on different days, in order, and the player can step to them all. Running on never passes one, and skipping lands on the next.
 - One haircut meets all of a customer's requests. From any point in any game, cutting to the hints and stepping to the last day wins (src/walkthrough.stet). So does any other haircut that meets the requests.
 - No customer is satisfied by no cut, by clippers all over, or by the same amount off everywhere.
 - A request has a verdict once its day has been reached. That's up to date just when the day was last seen with the present haircut, and then it comes from that haircut's picture on that day.
-- A customer is delighted just when every request has an up-to-date verdict that it's met, and the next one can be called just then.
+- A customer is delighted just when every request has an up-to-date verdict that it's met, and the next one can be called just then. No move sends one away with a request unmet.
 - Working out a picture and judging it never crashes or hangs.
 
-The two rules about which haircuts satisfy a customer are checked as each customer is made up, and the proofs show that nobody gets past those checks.
+The two rules about which haircuts satisfy a customer, and the one that locks don't all grow alike, are checked as each customer is made up, and the proofs show that nobody gets past those checks.
 
 ## What's only tested
 - That the screen shows the picture that's judged, and that each request means what its words say. A second judge reads the drawn head, in color and in characters, and has to agree with the marks and with the signs by the locks' numbers. In color it finds tufts and curls by their shapes. In characters it finds curls by their shape and tufts by their `↑`, and the outline is compared with the picture's.
-- That a standing lock is drawn upright, a sprung one as a curl and any other lying down, for every lock at every length. Generated heads test that nothing that sticks up is buried, and examples test which locks hold down which.
+- That a lock counts as past the collar just when it hangs below the collar's edge, at every length.
+- That every color of hair is at least 0.08 in Oklab from the eyebrow, eye, ear, collar, clothes and backdrop, on every occasion. Color blindness isn't tested.
+- That a standing lock is drawn upright, a sprung one as a curl and any other lying down, for every lock at every length. Generated heads test that nothing that sticks up is buried, and which locks hold down which is tested for every pair, at every length of the long one.
 - That the keys do what the table says, and that only quitting works while the terminal is too small. Generated keys are compared with a plain model, and a script plays six customers in the built program by following the hints.
 - That the search for a customer ends, and that its occasions differ and its requests are on different topics. It checks as it runs that every occasion matters.
