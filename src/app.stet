@@ -17,6 +17,21 @@ pub table Refusal | message: Str {
 // What the player has seen of a request. It's `outdated` if the hair has been recut since.
 pub type Verdict = unseen | current(is_met: Bool) | outdated(was_met: Bool)
 
+// All that a key or a passing day can do to a game.
+pub type Move =
+  | select(Lock)
+  | select_next
+  | select_previous
+  | snip
+  | take_back_snip
+  | ask_for_hint
+  | step_forward
+  | step_back
+  | rewind
+  | run_one_day
+  | go_on
+  | call_next
+
 pub type App {
   pub readonly seed: Int,
   pub readonly number: Number,
@@ -290,4 +305,21 @@ pub fn App.call_next_customer(edit self) {
   }
 
   if @is_delighted() { self = App.new(@seed, @number + 1) } else { @refusal = :not_finished }
+}
+
+pub fn App.make(edit self, move: Move) {
+  match move {
+    :select(lock) => @select(lock)
+    :select_next => @select_next()
+    :select_previous => @select_previous()
+    :snip => @snip()
+    :take_back_snip => @take_back_snip()
+    :ask_for_hint => @ask_for_hint()
+    :step_forward => @step_forward()
+    :step_back => @step_back()
+    :rewind => @rewind()
+    :run_one_day => @run_one_day()
+    :go_on => @go_on()
+    :call_next => @call_next_customer()
+  }
 }

@@ -1,7 +1,7 @@
 // What the screen shows, and what each key does.
 import extra/term_ui as ui
 import extra/tui { Frame, Style }
-import ./app { App, Verdict }
+import ./app { App, Move, Verdict }
 import ./booking { Booking }
 import ./hair { Day, Hair, Lock, snip_length }
 import ./looks
@@ -55,14 +55,16 @@ fn ask_for_room() {
 }
 
 fn show_game(edit app: App, has_colors: Bool) {
+  show_centered(() => draw_game(app, has_colors))
+  on_move(app.is_running, move => app.make(move))
+  offer_help(edit app.is_showing_help)
+}
+
+fn show_centered(draw: fn() -> Frame) {
   ui.canvas((edit frame) => {
     (left, top) = ((frame.columns - screen_columns) / 2, (frame.rows - screen_rows) / 2)
-    frame.put_frame(left, top, draw_game(app, has_colors))
+    frame.put_frame(left, top, draw())
   })
-
-  if app.is_running and ui.every("growth", day_time) { app.run_one_day() }
-  handle_keys(edit app)
-  if app.is_showing_help { help_dialog(edit app) }
 }
 
 const help = """
@@ -81,33 +83,36 @@ const help = """
   Esc closes this.
   """
 
-fn help_dialog(edit app: App) {
+fn offer_help(edit is_open: Bool) {
+  if ui.is_pressed(:char('?')) { is_open = true }
+  if not is_open { return }
   ui.dialog("help", "How to play", width: :fixed(76), () => {
     ui.text(help)
     if ui.is_pressed(:escape) or ui.is_pressed(:enter) or ui.is_pressed(:char('?')) {
-      app.is_showing_help = false
+      is_open = false
     }
 
     if ui.is_pressed(:char('q')) { ui.quit() }
   })
 }
 
-fn handle_keys(edit app: App) {
+// Calls `make` if a key or the passing of a day calls for a move.
+fn on_move(is_running: Bool, make: fn(Move)) {
+  if is_running and ui.every("growth", day_time) { make(:run_one_day) }
   for lock in Lock.all {
-    if ui.is_pressed(:char(Char(u8(Int('0') + number_of(lock))))) { app.select(lock) }
+    if ui.is_pressed(:char(Char(u8(Int('0') + number_of(lock))))) { make(:select(lock)) }
   }
 
-  if ui.is_pressed(:down) { app.select_next() }
-  if ui.is_pressed(:up) { app.select_previous() }
-  if ui.is_pressed(:char(' ')) { app.snip() }
-  if ui.is_pressed(:char('u')) { app.take_back_snip() }
-  if ui.is_pressed(:char('h')) { app.ask_for_hint() }
-  if ui.is_pressed(:right) { app.step_forward() }
-  if ui.is_pressed(:left) { app.step_back() }
-  if ui.is_pressed(:enter) { app.go_on() }
-  if ui.is_pressed(:char('r')) { app.rewind() }
-  if ui.is_pressed(:char('?')) { app.is_showing_help = true }
-  if ui.is_pressed(:char('n')) { app.call_next_customer() }
+  if ui.is_pressed(:down) { make(:select_next) }
+  if ui.is_pressed(:up) { make(:select_previous) }
+  if ui.is_pressed(:char(' ')) { make(:snip) }
+  if ui.is_pressed(:char('u')) { make(:take_back_snip) }
+  if ui.is_pressed(:char('h')) { make(:ask_for_hint) }
+  if ui.is_pressed(:right) { make(:step_forward) }
+  if ui.is_pressed(:left) { make(:step_back) }
+  if ui.is_pressed(:enter) { make(:go_on) }
+  if ui.is_pressed(:char('r')) { make(:rewind) }
+  if ui.is_pressed(:char('n')) { make(:call_next) }
 }
 
 fn draw_game(app: App, has_colors: Bool) -> Frame {
