@@ -2,9 +2,10 @@
 // screen.
 import ./booking { Booking, all_met }
 import ./customer { Customer, Number }
-import ./hair { Day, Haircut, Length, Lock, lock_count }
+import ./hair { Cut, Day, Haircut, Length, Lock, lock_count }
 import ./picture { Picture }
 import ./request { Request }
+import ./tips { Tally }
 
 // Why the last key did nothing.
 pub table Refusal | message: Str {
@@ -45,7 +46,9 @@ pub type App {
   pub readonly hinted: Set<Lock> = Set(),
   // Whether the days are passing by themselves, until the next occasion.
   pub readonly is_running: Bool = false,
-  // The haircut that each day was last seen with.
+  // Every haircut that has left the chair.
+  pub readonly tried: Set<Cut> = Set(),
+  // The haircut that each day out of the chair was last seen with.
   seen: Map<Day, Haircut> = Map(),
 }
   // The player cuts the same hair that the requests came from.
@@ -73,6 +76,7 @@ pub fn App.new(seed: Int, number: Number) -> App {
   }
 
   claim every day: Day { not result.seen.has(day) }
+  claim result.hinted.is_empty() and result.tried.is_empty()
 
   customer = Customer.new(seed, number)
   App { seed, number, customer, haircut: Haircut.uncut(customer.hair()) }
@@ -165,6 +169,8 @@ pub fn App.hint(self, lock: Lock) -> Length? {
   if @hinted.has(lock) { @customer.solution.length_on(0, lock) } else { none }
 }
 
+pub fn App.tally(self) -> Tally { Tally { hints: @hinted.size, tries: @tried.size } }
+
 // Says that the player last saw this day with the present haircut.
 pub spec fn App.has_seen(self, day: Day) -> Bool { @seen.get(day) == @haircut }
 
@@ -179,9 +185,12 @@ fn App.go_to(edit self, day: Day) {
   proved require day <= @customer.last_day()
 
   @day = day
-  @seen[day] = @haircut
   @is_running = false
   @refusal = none
+  if day > 0 {
+    @seen[day] = @haircut
+    @tried.add(@haircut.snips)
+  }
 }
 
 pub fn App.step_forward(edit self) {
@@ -308,6 +317,24 @@ pub fn App.call_next_customer(edit self) {
 }
 
 pub fn App.make(edit self, move: Move) {
+  claim if move is not :call_next { @seed == old @seed and @number == old @number }
+
+  // A try is counted just when a haircut is out of the chair for the first time.
+  claim if move is not :call_next {
+    @tried.size
+        == old @tried.size + if @day > 0 and not (old @tried).has(@haircut.snips) { 1 } else { 0 }
+      and every cut: Cut {
+        @tried.has(cut) == ((old @tried).has(cut) or (@day > 0 and cut == @haircut.snips))
+      }
+  }
+
+  // A hint is counted just when it's asked for, and only the first time for each lock.
+  claim if move is :ask_for_hint {
+    @hinted.size == old @hinted.size + if (old @hinted).has(@selected) { 0 } else { 1 }
+  } else if move is not :call_next {
+    identical(@hinted, old @hinted)
+  }
+
   match move {
     :select(lock) => @select(lock)
     :select_next => @select_next()

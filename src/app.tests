@@ -26,3 +26,40 @@ test "any haircut that meets the requests will do, and not just the one that the
   step_to(edit app, 30)
   expect app.is_delighted()
 }
+
+test "a haircut is a try once it leaves the chair, even uncut or for one day" {
+  var app = App.new(1, 1)
+  for move in [Move.snip, :rewind, :step_back, :take_back_snip, :call_next] { app.make(move) }
+  expect app.tally() == Tally { hints: 0, tries: 0 }
+  app.make(each(Move.step_forward, :go_on))
+  expect app.tally() == Tally { hints: 0, tries: 1 }
+  step_to(edit app, 30)
+  expect app.tally() == Tally { hints: 0, tries: 1 }
+}
+
+test "going back to any earlier haircut is free, even once its marks have gone" {
+  var app = App.new(1, 1)
+  for (move, tries) in [
+    (Move.snip, 1),
+    (:snip, 2),
+    (:snip, 3),
+    (:take_back_snip, 3),
+    (:take_back_snip, 3),
+    (:take_back_snip, 4),
+  ] {
+    app.make(move)
+    step_to(edit app, 30)
+    app.rewind()
+    expect app.tally().tries == tries
+  }
+}
+
+test "a lock's hint counts once" {
+  var app = App.new(1, 1)
+  for lock in [Lock.fringe, :fringe, :top, :fringe] {
+    app.select(lock)
+    app.ask_for_hint()
+  }
+
+  expect app.tally() == Tally { hints: 2, tries: 0 }
+}

@@ -27,6 +27,9 @@ pub type DailyGrowth = Int where 1 <= it <= fastest_growth
 pub type Length = Int where shortest <= it <= longest_on_arrival + fastest_growth * last_day
 pub type Snips = Int where 0 <= it <= longest_on_arrival / snip_length
 
+// How many snips each lock has had.
+pub type Cut = [Snips; lock_count]
+
 // The hair that a customer comes in with.
 pub data Hair {
   lengths: [ChairLength; lock_count],
@@ -46,7 +49,7 @@ pub fn Hair.is_awkward(self, lock: Lock, length: Length) -> Bool {
 }
 
 // A haircut is a count of snips for each lock, so any value of this type can be given.
-pub type Haircut { pub readonly hair: Hair, pub readonly snips: [Snips; lock_count] }
+pub type Haircut { pub readonly hair: Hair, pub readonly snips: Cut }
   claim every at in 0..lock_count { @hair.lengths[at] - @snips[at] * snip_length >= shortest }
 
 pub fn Haircut.uncut(hair: Hair) -> Haircut {
