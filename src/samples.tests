@@ -5,6 +5,7 @@ import extra/tui { Color, Frame, Style }
 import ./app { App }
 import ./hair { ChairLength, Day, Hair, Haircut, Length, Lock }
 import ./picture { Picture }
+import ./shift { Shift }
 
 pub fn even_hair(length: ChairLength) -> Hair {
   Hair { lengths: [length; 9], growth: [2; 9], cowlick: :crown, awkward_length: 70, streak: :back }
@@ -85,4 +86,30 @@ pub fn recut(edit app: App, wanted: Haircut) {
 
 pub fn step_to(edit app: App, day: Day) {
   while app.day < day { app.step_forward() }
+}
+
+pub fn game_in(shift: Shift) -> App { shift.app else panic("the shift is over") }
+
+// Delights a customer who has just come in, with this many hints and tries.
+pub fn delight(edit shift: Shift, hints: Int = 0, tries: Int = 1) {
+  customer = game_in(shift).customer
+  for lock in Lock.all {
+    shift.make(:select(lock))
+    if Int(lock) < hints { shift.make(:ask_for_hint) }
+    for _ in 0..customer.solution.snips_of(lock) {
+      if game_in(shift).tally().tries < tries - 1 {
+        shift.make(:step_forward)
+        shift.make(:rewind)
+      }
+
+      shift.make(:snip)
+    }
+  }
+
+  for _ in 0..customer.last_day() { shift.make(:step_forward) }
+}
+
+pub fn serve(edit shift: Shift, hints: Int = 0, tries: Int = 1) {
+  delight(edit shift, hints, tries)
+  shift.make(:call_next)
 }

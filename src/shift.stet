@@ -1,0 +1,101 @@
+// A shift of six customers, and the tips that they pay. This module knows nothing about the screen
+// or the disk.
+import ./app { App, Move }
+import ./booking { all_met }
+import ./tips { Tally, full_tip }
+
+pub const customer_count = 6
+pub const top_total = customer_count * full_tip
+
+pub type Total = Int where 0 <= it <= top_total
+
+pub type Shift {
+  pub readonly seed: Int,
+  // The customers who have paid and left, in order.
+  pub readonly paid: List<Tally> = [],
+  // The game with the present customer. It's none at closing time.
+  pub readonly app: App?,
+  // The best total of the shifts before this one, or 0 if there were none.
+  pub readonly earlier_best: Total,
+  pub is_showing_help: Bool = false,
+}
+  // The customers come in order, and each one before the present one has paid once.
+  claim if @app is some(app) {
+    app.seed == @seed and app.number == @paid.size + 1 and app.number <= 6
+  } else {
+    @paid.size == 6
+  }
+  // A customer's tip never rises.
+  claim every method {
+    if old @app is some(before) and @app is some(after) and after.number == before.number {
+      after.tally().tip() <= before.tally().tip()
+    }
+  }
+  // Until closing time, nothing is paid but the tip of a customer whose requests are all met.
+  claim every method {
+    if old @app is some(app) and @paid != old @paid {
+      all_met(app.customer.bookings, app.haircut) and @paid == old @paid + [app.tally()]
+    }
+  }
+
+pub fn Shift.new(seed: Int, earlier_best: Total = 0) -> Shift {
+  claim result.seed == seed and result.paid.is_empty() and result.earlier_best == earlier_best
+  claim result.app is some(app) and identical(app, App.new(seed, 1))
+
+  Shift { seed, app: App.new(seed, 1), earlier_best }
+}
+
+pub fn Shift.takings(self) -> Total {
+  claim result == @paid.sum(tally => tally.tip())
+
+  @paid.sum(tally => tally.tip())
+}
+
+// Returns the best total of any finished shift, which may be this one.
+pub fn Shift.best(self) -> Total {
+  if @app is none { max(@earlier_best, @takings()) } else { @earlier_best }
+}
+
+pub table rank(total: Total) -> Str {
+  0..=59  => "Apprentice"
+  60..=99 => "Barber"
+  else    => "Master barber"
+}
+
+fn seed_after(seed: Int) -> Int {
+  if seed == Int.max_value() { 0 } else { seed + 1 }
+}
+
+pub fn Shift.make(edit self, move: Move) {
+  // Sending off a delighted customer pays the tip as it stands. Nothing else pays or moves on.
+  claim if old @app is some(app) {
+    @seed == old @seed
+      and if move is :call_next and app.is_delighted() {
+        @paid == old @paid + [app.tally()]
+          and @takings() == (old self).takings() + app.tally().tip()
+      } else {
+        @paid == old @paid
+      }
+  }
+
+  // At the till, the only move is to start the next shift, which keeps just the best total.
+  claim if old @app is none {
+    if move is :call_next {
+      identical(self, Shift.new(seed_after(old @seed), (old self).best()))
+    } else {
+      identical(self, old self)
+    }
+  }
+
+  // The best total is never lost, and only a finished shift beats it.
+  claim @best() == max((old self).best(), if @app is none { @takings() } else { 0 })
+
+  edit app = @app else {
+    if move is :call_next { self = Shift.new(seed_after(@seed), @best()) }
+    return
+  }
+
+  if not (move is :call_next and app.is_delighted()) { return app.make(move) }
+  @paid.push(app.tally())
+  if @paid.size < customer_count { app.call_next_customer() } else { @app = none }
+}
