@@ -1,4 +1,6 @@
 // What the screen shows, and what each key does.
+part shift_view
+
 import extra/term_ui as ui
 import extra/tui { Frame, Style }
 import ./app { App, Move, Verdict }
@@ -37,12 +39,16 @@ const warning = Style { color: :yellow, bold: true }
 
 // This runs again after every key or timer, so change the state only inside a handler.
 pub fn show(edit app: App, has_colors: Bool = true) {
+  show_if_room(() => {
+    show_centered(() => draw_free_game(app, has_colors))
+    on_move(app.is_running, move => app.make(move))
+    offer_help(edit app.is_showing_help, help)
+  })
+}
+
+fn show_if_room(show_game: fn()) {
   ui.with_size((columns, rows) => {
-    if columns < screen_columns or rows < screen_rows {
-      ask_for_room()
-    } else {
-      show_game(edit app, has_colors)
-    }
+    if columns < screen_columns or rows < screen_rows { ask_for_room() } else { show_game() }
   })
 
   if ui.is_pressed(:char('q')) { ui.quit() }
@@ -52,12 +58,6 @@ pub fn show(edit app: App, has_colors: Bool = true) {
 fn ask_for_room() {
   ui.label("Please enlarge to {screen_columns}x{screen_rows}.", style: warning)
   ui.label("q quits.")
-}
-
-fn show_game(edit app: App, has_colors: Bool) {
-  show_centered(() => draw_game(app, has_colors))
-  on_move(app.is_running, move => app.make(move))
-  offer_help(edit app.is_showing_help)
 }
 
 fn show_centered(draw: fn() -> Frame) {
@@ -79,15 +79,13 @@ const help = """
   A request gets ✓ or ✗ when you reach its day. After a recut the old mark stays in brackets until you look again.
 
   Every customer can be satisfied. If you're stuck, h gives the selected lock's length in one haircut that works.
-
-  Esc closes this.
   """
 
-fn offer_help(edit is_open: Bool) {
+fn offer_help(edit is_open: Bool, text: Str) {
   if ui.is_pressed(:char('?')) { is_open = true }
   if not is_open { return }
   ui.dialog("help", "How to play", width: :fixed(76), () => {
-    ui.text(help)
+    ui.text("{text}\n\nEsc closes this.")
     if ui.is_pressed(:escape) or ui.is_pressed(:enter) or ui.is_pressed(:char('?')) {
       is_open = false
     }
@@ -115,23 +113,33 @@ fn on_move(is_running: Bool, make: fn(Move)) {
   if ui.is_pressed(:char('n')) { make(:call_next) }
 }
 
+fn draw_free_game(app: App, has_colors: Bool) -> Frame {
+  var frame = draw_game(app, has_colors)
+  draw_title(edit frame, "customer {app.number}, seed {app.seed}")
+  draw_status(edit frame, app, "the next customer")
+  draw_keys(edit frame, key_rows)
+  frame
+}
+
+// Draws all that's the same in a free game and in a shift.
 fn draw_game(app: App, has_colors: Bool) -> Frame {
   picture = Picture.of(app.haircut, app.day)
   var frame = Frame.new((screen_columns, screen_rows))
-  draw_title(edit frame, app)
   frame.put_frame(0, 1, draw_head(app, picture, has_colors))
   draw_bookings(edit frame, app)
   draw_locks(edit frame, app, picture)
   draw_timeline(edit frame, app)
-  draw_status(edit frame, app)
-  draw_keys(edit frame)
   frame
 }
 
-fn draw_title(edit frame: Frame, app: App) {
-  frame.put(0, 0, "A Haircut for Later", strong)
-  label = "customer {app.number}, seed {app.seed}"
-  frame.put(screen_columns - label.size, 0, label, muted)
+// The game's name gives way if a long seed leaves no room for it beside the score.
+fn draw_title(edit frame: Frame, label: Str, score: Str = "") {
+  name = "A Haircut for Later"
+  label_left = screen_columns - label.size
+  score_left = label_left - 2 - score.size
+  if name.size < score_left { frame.put(0, 0, name, strong) }
+  frame.put(score_left, 0, score, accent)
+  frame.put(label_left, 0, label, muted)
 }
 
 fn draw_timeline(edit frame: Frame, app: App) {
@@ -156,18 +164,21 @@ fn timeline_column(app: App, day: Day) -> Int {
   timeline_left + day * (screen_columns - 1 - timeline_left) / app.customer.last_day()
 }
 
-fn draw_status(edit frame: Frame, app: App) {
+fn draw_status(edit frame: Frame, app: App, whats_next: Str) {
   if app.refusal is some(refusal) { return frame.put(0, status_top, refusal.message, warning) }
   words = speech.line(app) else return
   quote = "{looks.name(app.seed, app.number)}: {words}"
   if app.is_delighted() {
-    frame.put(0, status_top, "{quote} Press n for the next customer.", good)
+    frame.put(0, status_top, "{quote} Press n for {whats_next}.", good)
   } else {
     frame.put(0, status_top, quote, Style { italic: true })
   }
 }
 
-const key_rows: List<List<(Text, Text)>> = [
+// Each key comes with what it does.
+type KeyRows = List<List<(Text, Text)>>
+
+const key_rows: KeyRows = [
   [
     ("↑↓ 1-9", "pick a lock"),
     ("Space", "snip 10 mm"),
@@ -178,8 +189,8 @@ const key_rows: List<List<(Text, Text)>> = [
   [("←→", "step a day"), ("Enter", "next occasion"), ("r", "rewind to the chair"), ("q", "quit")],
 ]
 
-fn draw_keys(edit frame: Frame) {
-  for row, keys in key_rows {
+fn draw_keys(edit frame: Frame, rows: KeyRows) {
+  for row, keys in rows {
     var column = 0
     for (key, action) in keys {
       frame.put(column, keys_top + row, key, accent)

@@ -1,0 +1,78 @@
+// What a shift adds to the screen: the score, the price of a hint and the till.
+part of view
+
+import ./shift { Shift, customer_count, rank, top_total }
+import ./tips { full_tip, hint_price, least_tip, try_price }
+
+pub fn show_shift(edit shift: Shift, has_colors: Bool = true) {
+  show_if_room(() => {
+    show_centered(() => draw_shift(shift, has_colors))
+    on_move(shift.app?.is_running == true, move => shift.make(move))
+    offer_help(edit shift.is_showing_help, "{help}\n\n{help_on_tips}")
+  })
+}
+
+const help_on_tips = """
+  A tip is {full_tip}, less {hint_price} for each lock hinted and {try_price} for each try after the first, but never under {least_tip}. A try is a haircut that leaves the chair. Going back to an earlier one is free. The tip is paid when n sends them off.
+  """
+
+const shift_key_rows: KeyRows = [
+  [
+    ("↑↓ 1-9", "pick a lock"),
+    ("Space", "snip 10 mm"),
+    ("u", "take a snip back"),
+    ("h", "hint (costs {hint_price})"),
+  ],
+  [("←→", "step a day"), ("Enter", "next occasion"), ("r", "rewind"), ("?", "help"), ("q", "quit")],
+]
+
+const till_key_rows: KeyRows = [[("n", "next shift"), ("?", "help"), ("q", "quit")]]
+
+fn draw_shift(shift: Shift, has_colors: Bool) -> Frame {
+  app = shift.app else return draw_till(shift)
+  tally = app.tally()
+  var frame = draw_game(app, has_colors)
+  draw_title(
+    edit frame,
+    "customer {app.number} of {customer_count}, seed {app.seed}",
+    "{tally.tries.with_noun("try", "tries")}, tip {tally.tip()}, takings {shift.takings()}",
+  )
+
+  draw_status(
+    edit frame,
+    app,
+    if app.number < customer_count { "the next customer" } else { "the till" },
+  )
+  draw_keys(edit frame, shift_key_rows)
+  frame
+}
+
+const till_left = 25
+const till_top = 4
+
+fn till_row(name: Str, hints: Str, tries: Str, tip: Str) -> Text {
+  "{name.pad_end(8)} {hints.pad_start(7)} {tries.pad_start(7)} {tip.pad_start(5)}"
+}
+
+fn draw_till(shift: Shift) -> Frame {
+  var lines: List<(Text, Style)> = [
+    ("The till", strong),
+    ("", plain),
+    (till_row("customer", "hints", "tries", "tip"), muted),
+  ]
+  for at, tally in shift.paid {
+    name = looks.name(shift.seed, at + 1)
+    lines.push((till_row(name, "{tally.hints}", "{tally.tries}", "{tally.tip()}"), plain))
+  }
+
+  lines.push(("", plain))
+  lines.push(("Total: {shift.takings()} of {top_total}", strong))
+  lines.push(("Rank: {rank(shift.takings())}", good))
+  lines.push(("Best: {shift.best()}", plain))
+
+  var frame = Frame.new((screen_columns, screen_rows))
+  draw_title(edit frame, "closing time, seed {shift.seed}")
+  for row, (line, style) in lines { frame.put(till_left, till_top + row, line, style) }
+  draw_keys(edit frame, till_key_rows)
+  frame
+}

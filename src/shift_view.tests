@@ -1,0 +1,145 @@
+import ./samples { delight, game_in, serve }
+
+fn render_shift(edit session: ui.Session, edit shift: Shift, has_colors: Bool = true) -> Frame {
+  session.render((edit provider) => with ui.View = edit provider {
+    show_shift(edit shift, has_colors)
+  })
+}
+
+// Types these keys, and returns the text on the screen.
+fn work(edit shift: Shift, keys: Str, has_colors: Bool = true) -> Text {
+  var session = ui.Session.new((80, 24))
+  session.send_keys(keys)
+  render_shift(edit session, edit shift, has_colors).text()
+}
+
+fn closed_shift() -> Shift {
+  var shift = Shift.new(1)
+  for number in 1..=6 { serve(edit shift, hints: number, tries: 7 - number) }
+  shift
+}
+
+fn has_row(screen: Str, words: Str) -> Bool {
+  screen.lines().any(line => line.words().list().join(" ") == words)
+}
+
+test "the screen shows whose turn it is, the tries, the tip and the takings" {
+  (last_keys, takings) = each(("n", 20), ("hn", 18))
+  var shift = Shift.new(1)
+  expect work(edit shift, "").contains("Priya:")
+  refused = work(edit shift, "n")
+  expect refused.contains("0 tries, tip 20, takings 0  customer 1 of 6, seed 1")
+  expect refused.starts_with("A Haircut for Later ") and refused.contains("isn't happy yet")
+
+  expect work(edit shift, keys_for_solution(game_in(shift)))
+    .contains(" 30  20  20  60  40  20  30  90  80")
+  delighted = work(edit shift, right.repeat(30))
+  expect delighted.contains("1 try, tip 20, takings 0 ")
+    and delighted.contains("Press n for the next customer.")
+
+  next = work(edit shift, last_keys)
+  expect next.contains("0 tries, tip 20, takings {takings}  customer 2 of 6")
+    and next.contains("Jules:")
+}
+
+test "the tip stops at 1" {
+  var shift = Shift.new(1)
+  expect work(edit shift, "1h2h3h4h5h6h7h8h9h").contains("0 tries, tip 2,")
+  for score in ["1 try, tip 2,", "2 tries, tip 1,", "3 tries, tip 1,"] {
+    expect work(edit shift, "r {right}").contains(score)
+  }
+}
+
+test "a shift's screen is a free game's, but for the title and the keys" {
+  has_colors = each(true, false)
+  var shift = Shift.new(1), app = first_game()
+  for keys in ["", "u", "3h  ", right.repeat(7), "r "] {
+    (in_shift, free) = (work(edit shift, keys, has_colors), play(edit app, keys, has_colors).text())
+    expect in_shift.lines()[1..keys_top] == free.lines()[1..keys_top]
+    expect in_shift.lines()[keys_top].ends_with("h hint (costs 2)")
+    expect in_shift.lines()[keys_top + 1].ends_with("? help   q quit")
+    expect not free.contains("tip") and not free.contains("costs")
+  }
+}
+
+test "the longest score fits beside any seed" {
+  (seed, has_title) = each((99_999, true), (Int.min_value(), false))
+  var shift = Shift.new(seed)
+  for _ in 0..5 { serve(edit shift) }
+  delight(edit shift, tries: 11)
+  screen = work(edit shift, "", has_colors: each(true, false))
+  (before, after) =
+    screen.cut_text(" 11 tries, tip 10, takings 100  customer 6 of 6, seed {seed}\n")
+  expect after is not none and before.trim() == if has_title { "A Haircut for Later" } else { "" }
+  expect screen.contains("Press n for the till.")
+}
+
+test "the days run by themselves in a shift" {
+  var shift = Shift.new(1), session = ui.Session.new((80, 24))
+  session.send_keys(each("\r", "\r?"))
+  for _ in 0..10 {
+    _ = render_shift(edit session, edit shift)
+    session.advance(day_time)
+  }
+
+  expect game_in(shift).day == 7 and game_in(shift).tally().tries == 1
+}
+
+test "the help explains tips in a shift, and only there" {
+  var shift = if each(true, false) { Shift.new(1) } else { closed_shift() }
+  before = work(edit shift, "")
+  screen = work(edit shift, "?")
+  expect ["Give one haircut", "A tip is 20", "Esc closes this"].all(words => screen.contains(words))
+  expect work(edit shift, "hn ?") == before
+  expect not screen_after("?").contains("tip")
+}
+
+test "the till lists each customer, and then the total, the rank and the best" {
+  var shift = closed_shift()
+  screen = work(edit shift, "")
+  for row in [
+    "Priya 1 6 13", "Jules 2 5 12", "Tomasz 3 4 11", "Wren 4 3 10", "Kofi 5 2 9", "Ines 6 1 8",
+    "Total: 63 of 120", "Rank: Barber", "Best: 63",
+  ] {
+    expect has_row(screen, row)
+  }
+}
+
+test "only help, quitting and n work at the till" {
+  var shift = closed_shift(), session = ui.Session.new((80, 24))
+  before = copy shift
+  session.send_keys(" uhr2\r{up}{down}{left}{right}q")
+  _ = render_shift(edit session, edit shift)
+  expect shift == before and session.has_quit()
+  expect work(edit shift, "n").contains("0 tries, tip 20, takings 0  customer 1 of 6, seed 2")
+}
+
+test "no key changes a shift while the terminal is too small" {
+  var shift = if each(true, false) { Shift.new(1) } else { closed_shift() }
+  var session = ui.Session.new((79, 24))
+  before = copy shift
+  session.send_keys("n h{right}?")
+  expect render_shift(edit session, edit shift).text().contains("Please enlarge")
+    and shift == before
+}
+
+test "the tries and the tip on the screen follow a plain model of the keys" (presses: Presses) {
+  set_time_limit(120s)
+  var shift = Shift.new(1), model = Model { lengths: arrival_lengths }
+  var tried = List<List<Int>>(), hinted = List<Int>(), tip = 20
+  for (press, _) in presses {
+    if press is :hint and not hinted.has(model.selected) {
+      hinted.push(model.selected)
+      tip -= 2
+    }
+
+    if press is :forward and model.day == 0 and not tried.has(model.lengths) {
+      tried.push(model.lengths)
+      if tried.size > 1 { tip -= 1 }
+    }
+
+    model.press(press)
+    tries = if tried.size == 1 { "1 try" } else { "{tried.size} tries" }
+    expect work(edit shift, key_for(press)).contains(" {tries}, tip {max(tip, 1)}, takings 0 ")
+  }
+}
