@@ -1,5 +1,7 @@
 // The state of a game, and what the player can do to it. This module knows nothing about the
 // screen.
+part saved_game
+
 import ./booking { Booking, all_met }
 import ./customer { Customer, Number }
 import ./hair { Cut, Day, Haircut, Length, Lock, lock_count }
@@ -56,6 +58,18 @@ pub type App {
   claim @day <= @customer.last_day()
   // The day on the screen counts as seen, so its marks are never missing or out of date.
   claim @day == 0 or @seen.get(@day) == @haircut
+  // So do the days on the way to it, and no day was ever skipped.
+  claim every day in 1..=@day { @seen.get(day) == @haircut }
+  claim @seen.size <= @customer.last_day()
+  claim every day: Day { @seen.has(day) == (1 <= day <= @seen.size) }
+  // No mark comes free: each is from a haircut that counts as a try.
+  claim every day: Day {
+    if @seen.get(day) is some(earlier) {
+      earlier.hair == @haircut.hair and @tried.has(earlier.snips)
+    }
+  }
+  claim @tried.is_empty() == @seen.is_empty()
+  claim every cut in @tried { @haircut.hair.allows(cut) }
   // Until the next customer is called, the requests stay as they are, and so does the haircut
   // outside the chair.
   claim every method {
@@ -182,7 +196,7 @@ spec fn sees_only_today(before: App, after: App) -> Bool {
 }
 
 fn App.go_to(edit self, day: Day) {
-  proved require day <= @customer.last_day()
+  proved require day <= @customer.last_day() and day <= @day + 1
 
   @day = day
   @is_running = false

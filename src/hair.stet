@@ -48,6 +48,10 @@ pub fn Hair.is_awkward(self, lock: Lock, length: Length) -> Bool {
   lock == @cowlick and @awkward_length <= length < @awkward_length + snip_length
 }
 
+pub fn Hair.allows(self, cut: Cut) -> Bool {
+  every at in 0..lock_count { @lengths[at] - cut[at] * snip_length >= shortest }
+}
+
 // A haircut is a count of snips for each lock, so any value of this type can be given.
 pub type Haircut { pub readonly hair: Hair, pub readonly snips: Cut }
   claim every at in 0..lock_count { @hair.lengths[at] - @snips[at] * snip_length >= shortest }
@@ -57,6 +61,11 @@ pub fn Haircut.uncut(hair: Hair) -> Haircut {
   claim every lock: Lock { result.length_on(0, lock) == hair.length_of(lock) }
 
   Haircut { hair, snips: [0; lock_count] }
+}
+
+// Returns none if the cut would leave a lock too short.
+pub fn Haircut.of(hair: Hair, cut: Cut) -> Haircut? {
+  if hair.allows(cut) { Haircut { hair, snips: cut } } else { none }
 }
 
 pub fn Haircut.snips_of(self, lock: Lock) -> Snips { @snips[Int(lock)] }

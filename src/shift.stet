@@ -1,13 +1,17 @@
 // A shift of six customers, and the tips that they pay. This module knows nothing about the screen
 // or the disk.
-import ./app { App, Move }
+import json { Json }
+import ./app { App, Flaw, Move, SavedGame }
 import ./booking { all_met }
-import ./tips { Tally, full_tip }
+import ./tips { Tally, full_tip, least_tip }
 
 pub const customer_count = 6
 pub const top_total = customer_count * full_tip
 
 pub type Total = Int where 0 <= it <= top_total
+
+// This is 0 until a shift has been finished.
+pub type Best = Total where it == 0 or it >= customer_count * least_tip
 
 pub type Shift {
   pub readonly seed: Int,
@@ -15,8 +19,8 @@ pub type Shift {
   pub readonly paid: List<Tally> = [],
   // The game with the present customer. It's none at closing time.
   pub readonly app: App?,
-  // The best total of the shifts before this one, or 0 if there were none.
-  pub readonly earlier_best: Total,
+  // The best total of the shifts before this one.
+  pub readonly earlier_best: Best,
   pub is_showing_help: Bool = false,
 }
   // The customers come in order, and each one before the present one has paid once.
@@ -25,6 +29,7 @@ pub type Shift {
   } else {
     @paid.size == 6
   }
+  claim every tally in @paid { tally.tries > 0 }
   // A customer's tip never rises.
   claim every method {
     if old @app is some(before) and @app is some(after) and after.number == before.number {
@@ -38,7 +43,7 @@ pub type Shift {
     }
   }
 
-pub fn Shift.new(seed: Int, earlier_best: Total = 0) -> Shift {
+pub fn Shift.new(seed: Int, earlier_best: Best = 0) -> Shift {
   claim result.seed == seed and result.paid.is_empty() and result.earlier_best == earlier_best
   claim result.app is some(app) and identical(app, App.new(seed, 1))
 
@@ -52,7 +57,7 @@ pub fn Shift.takings(self) -> Total {
 }
 
 // Returns the best total of any finished shift, which may be this one.
-pub fn Shift.best(self) -> Total {
+pub fn Shift.best(self) -> Best {
   if @app is none { max(@earlier_best, @takings()) } else { @earlier_best }
 }
 
@@ -98,4 +103,22 @@ pub fn Shift.make(edit self, move: Move) {
   if not (move is :call_next and app.is_delighted()) { return app.make(move) }
   @paid.push(app.tally())
   if @paid.size < customer_count { app.call_next_customer() } else { @app = none }
+}
+
+// All that a shift's file keeps. The customer's number, the tips and the takings follow from it.
+pub data SavedShift { seed: Int, earlier_best: Best, paid: List<Tally>, game: SavedGame? }
+pub SavedShift is Json { is_saved = true }
+
+pub fn Shift.saved(self) -> SavedShift {
+  SavedShift { seed: @seed, earlier_best: @earlier_best, paid: @paid, game: @app?.saved() }
+}
+
+pub fn Shift.resume(saved: SavedShift) -> Shift {
+  arrived = saved.paid.size + if saved.game is none { 0 } else { 1 }
+  if arrived > customer_count { fail Flaw.seventh_customer }
+  if arrived < customer_count and saved.game is none { fail Flaw.early_closing }
+  if saved.paid.any(tally => tally.tries == 0) { fail Flaw.unearned_tip }
+
+  app: App? = if saved.game is some(game) { App.resume(saved.seed, arrived, game) } else { none }
+  Shift { seed: saved.seed, paid: saved.paid, app, earlier_best: saved.earlier_best }
 }

@@ -46,3 +46,65 @@ test "the next shift is on the next seed, and keeps only the best total" {
   shift.make(:call_next)
   expect shift == Shift.new(next_seed, best)
 }
+
+fn reread(shift: Shift) -> Shift {
+  Shift.resume(json.decode_saved<SavedShift>(json.encode(shift.saved())))
+}
+
+// A key is often held down, so that the runs reach the shortest length and the last day.
+type Moves = List<(Move, u8)> where it.size <= 20
+
+test "a shift comes back from its save as it was, with the help closed and the days stopped" (
+  moves: Moves,
+) {
+  set_time_limit(120s)
+  var shift = Shift.new(1, earlier_best: 50)
+  for (move, repeats) in moves {
+    for _ in 0..=repeats % 16 { shift.make(move) }
+  }
+
+  shift.is_showing_help = true
+  back = reread(shift)
+  (before, after) = (game_in(shift), game_in(back))
+  expect not back.is_showing_help and not after.is_running and back.best() == 50
+  expect (after.haircut, after.day, after.selected) == (before.haircut, before.day, before.selected)
+  expect (after.customer, after.hinted, after.tried)
+    == (before.customer, before.hinted, before.tried)
+  for booking in before.customer.bookings {
+    for request in booking.requests {
+      expect after.verdict(booking, request) == before.verdict(booking, request)
+    }
+  }
+}
+
+test "a shift comes back whole at each customer, delighted or new, and at the till" {
+  var shift = Shift.new(each(Int.min_value(), Int.max_value()))
+  for hints in 0..6 {
+    delight(edit shift, hints, tries: 3)
+    expect reread(shift) == shift
+    shift.make(:call_next)
+    expect reread(shift) == shift
+  }
+}
+
+test "a save is refused unless its customers add up" {
+  saved = Shift.new(1).saved()
+  tally = Tally { hints: 0, tries: 1 }
+  expect Shift.resume(SavedShift { ..saved, paid: List.filled(6, tally) }) fails :seventh_customer
+  expect Shift.resume(SavedShift {
+    ..saved,
+    paid: List.filled(7, tally),
+    game: none,
+  }) fails :seventh_customer
+
+  expect Shift.resume(SavedShift {
+    ..saved,
+    paid: List.filled(5, tally),
+    game: none,
+  }) fails :early_closing
+
+  expect Shift.resume(SavedShift {
+    ..saved,
+    paid: [Tally { hints: 0, tries: 0 }],
+  }) fails :unearned_tip
+}
