@@ -1,0 +1,112 @@
+import system { FakeDisk }
+import ./samples { game_in }
+
+with Fs, Disk, FileInfo, FileControl = FakeDisk.new()
+
+fn shift_on_disk() -> Shift { (resume("save", none) else panic("there's no file")).0 }
+
+// Later versions have to read this too.
+const sample = `
+  {"seed":1,"earlier_best":12,"paid":[{"hints":1,"tries":2}],"game":{
+  "snips":[1,0,0,0,0,0,0,0,0],"day":1,"selected":"top","hinted":["top"],
+  "tried":[[1,0,0,0,0,0,0,0,0]],"seen":[[1,0,0,0,0,0,0,0,0]]}}
+  `
+
+test "a save is read, and left as it was until something changes" {
+  Fs.write_file("save", sample)
+  (shift, opened) = resume("save", each(none, 1)) else panic("there's no file")
+  expect shift.takings() == 17 and shift.best() == 12
+  expect game_in(shift).number == 2 and game_in(shift).tally().tip() == 18
+  var file = opened
+  file.keep(shift)
+  expect file.is_saved and io.read_text("save") == sample
+}
+
+test "a save on another seed is refused" {
+  Fs.write_file("save", sample)
+  expect resume("save", 2) fails Refusal.other_seed(1)
+}
+
+test "no part of a save is taken for the whole" {
+  for size in 0..sample.size {
+    Fs.write_file("save", sample.first_bytes(size))
+    expect resume("save", none) fails Refusal.not_a_save(_)
+  }
+}
+
+test "a save with a field missing, unknown, repeated or out of range is refused" {
+  (from, to) = each(
+    (`"earlier_best":12,`, ""),
+    (`"hinted":["top"],`, ""),
+    (`"seed":1`, `"seed":1,"takings":120`),
+    (`"seed":1`, `"seed":1,"seed":2`),
+    (`"earlier_best":12`, `"earlier_best":121`),
+    (`"earlier_best":12`, `"earlier_best":5`),
+    (`"hints":1`, `"hints":10`),
+    (`"hints":1`, `"hints":-1`),
+    (`"tries":2`, `"tries":-1`),
+    (`"snips":[1,`, `"snips":[-1,`),
+    (`"snips":[1,`, `"snips":[`),
+    (`"day":1`, `"day":43`),
+    (`"day":1`, `"day":-1`),
+    (`"selected":"top"`, `"selected":"beard"`),
+    (`["top"]`, `["top","top"]`),
+    (`]]}}`, `]]}}x`),
+  )
+  damaged = sample.replace(from, to)
+  Fs.write_file("save", damaged)
+  expect resume("save", none) fails Refusal.not_a_save(_)
+  expect io.read_text("save") == damaged
+}
+
+test "a file that can't be written is refused, whichever step of the save fails" {
+  step = each(0..6)
+  Fs.write_file("save", sample)
+  Fs.failing_changes = [step]
+
+  // Step 1 only copies the file's permissions, and a save goes on without them.
+  if step == 1 {
+    expect resume("save", none) succeeds
+  } else {
+    expect resume("save", none) fails io.Error { .. }
+  }
+
+  expect io.read_text("save") == sample
+}
+
+test "a new shift is refused just when its file wasn't made" {
+  Fs.failing_changes = [each(0..5)]
+  (_, file) = begin("save", 1) catch _ {
+    expect io.list_names(".").is_empty()
+    return
+  }
+
+  expect not file.is_saved and shift_on_disk() == Shift.new(1)
+}
+
+test "a failed save leaves the last one, and any later change is saved, even one that undoes it" {
+  var (shift, file) = begin("save", 1)
+  Fs.free_bytes = 0
+  shift.make(:snip)
+  file.keep(shift)
+  Fs.free_bytes = 1_000_000
+  expect not file.is_saved and shift_on_disk() == Shift.new(1)
+
+  shift.make(each(app.Move.snip, :take_back_snip))
+  file.keep(shift)
+  expect file.is_saved and shift_on_disk() == shift
+}
+
+test "a power cut as a tip is paid leaves it unpaid or paid once" {
+  var (shift, file) = begin("save", 1)
+  samples.delight(edit shift)
+  file.keep(shift)
+  before = copy shift
+
+  Disk.power_loss_after = each(0..7)
+  shift.make(:call_next)
+  file.keep(shift)
+  Disk.restart(each(0..4))
+  found = shift_on_disk()
+  expect found == shift or (found == before and not file.is_saved)
+}
