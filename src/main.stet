@@ -7,45 +7,95 @@ import screen_io { ScreenIo }
 import terminal
 import extra/term_ui as ui
 import ./app { App }
+import ./save_file { SaveFile }
+import ./shift { Shift }
 import ./view
+
+// A file is only ever replaced whole.
+claim never uses files except [files.read, io.save]
 
 // A barber's puzzle: give one haircut that suits several coming occasions.
 data Options is cli.Cli {
-  seed: Int?,                   // which customers come in, at random if it's left out
-  customer: FirstCustomer = 1,  // which of them to start with
-}
+  seed: Int?,                // which customers come in, at random if it's left out
+  customer: FirstCustomer?,  // which of them to start with, the first if it's left out
+  shift: cli.File?,          // work a shift for tips, and keep it in this file
+} where customer is none or shift is none, "--customer can't be used with --shift"
 
 type FirstCustomer = u32 where it >= 1
 
 // A seed that's picked at random is short enough to note down.
-const random_seeds = 100_000
+fn random_seed() -> Int { Random.below(100_000) }
 
 // How long the program has to finish after a signal such as SIGTERM.
 const time_to_stop = 5s
 
-// Takes over the terminal, runs the view until it ends, and then puts the terminal back.
-fn run_on_screen(edit app: App) -> ui.Ending {
-  has_colors = terminal.palette(:output) is :ansi256 | :true_color
+// Takes over the terminal, runs the view until it ends, and then puts the terminal back. Returns
+// the exit code.
+fn run_on_screen<S: Copy + Owned>(
+  edit state: S,
+  show: concurrent fn(edit S, edit ui.ViewProvider),
+) -> u8 {
   (ending, received) = terminal.full_screen(time_to_stop, screen => with ScreenIo = screen.io() {
-    ui.run(edit app, (edit draft, edit provider) => with ui.View = edit provider {
-      view.show(edit draft, has_colors)
-    })
-  })
-
-  // If a signal stopped the program, it exits by that signal once main has returned.
-  if received is some(signal) { Signals.exit_with_signal(signal) }
-  ending
-}
-
-fn main() -> u8 {
-  options = cli.read<Options>("haircut") catch e { return cli.report(e) }
-  var app = App.new(options.seed else Random.below(random_seeds), options.customer)
-  ending = run_on_screen(edit app) catch e {
+    ui.run(edit state, show)
+  }) catch e {
     return io.report(1, "haircut: can't use the terminal: {e}")
   }
 
+  // If a signal stopped the program, it exits by that signal once main has returned.
+  if received is some(signal) { Signals.exit_with_signal(signal) }
   match ending {
     :quit => 0
     :interrupted => 130  // as a shell reports Ctrl-C
+  }
+}
+
+fn play_freely(seed: Int, first: FirstCustomer, has_colors: Bool) -> u8 {
+  claim never uses files
+
+  var app = App.new(seed, first)
+  run_on_screen(edit app, (edit draft, edit provider) => with ui.View = edit provider {
+    view.show(edit draft, has_colors)
+  })
+}
+
+type Work { shift: Shift, file: SaveFile }
+
+fn work_a_shift(path: Path, seed: Int?, has_colors: Bool) -> u8 {
+  (shift, file) = (save_file.resume(path, seed)
+      else save_file.begin(path, seed else random_seed())) catch e {
+    return match e {
+      save_file.Refusal(refusal) => report_refusal(path.display(), refusal)
+      io.Error(error) => io.report(1, "haircut: can't keep a shift in {error}")
+    }
+  }
+
+  var work = Work { shift, file }
+  code = run_on_screen(edit work, (edit draft, edit provider) => with ui.View = edit provider {
+    view.show_shift(edit draft.shift, has_colors, draft.file.is_saved)
+    draft.file.keep(draft.shift)
+  })
+
+  work.file.flush() catch e {
+    return io.report(code, "haircut: the shift wasn't saved: {e}")
+  }
+
+  code
+}
+
+fn report_refusal(name: Str, refusal: save_file.Refusal) -> u8 {
+  match refusal {
+    :not_a_save(error) => io.report(1, "haircut: {name} isn't a whole save: {error}")
+    :forbidden(flaw) => io.report(1, "haircut: {name} holds {flaw.message}")
+    :other_seed(saved) =>
+      io.report(2, "haircut: --seed doesn't match the shift in {name}, which is on seed {saved}")
+  }
+}
+
+pub fn main() -> u8 {
+  options = cli.read<Options>("haircut") catch e { return cli.report(e) }
+  has_colors = terminal.palette(:output) is :ansi256 | :true_color
+  match options.shift {
+    some(file) => work_a_shift(file.path(), options.seed, has_colors)
+    none => play_freely(options.seed else random_seed(), options.customer else 1, has_colors)
   }
 }

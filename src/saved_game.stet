@@ -13,7 +13,7 @@ pub data SavedGame {
 }
 
 // Why no play could have led to a save. `message` finishes the sentence "It holds".
-pub table Flaw     | message: Str {
+pub table Flaw     | message: LogLine {
   seventh_customer | "a seventh customer"
   early_closing    | "a shift that closed before its sixth customer"
   unearned_tip     | "a tip from a customer who never left the chair"

@@ -4,16 +4,23 @@ part of view
 import ./shift { Shift, customer_count, rank, top_total }
 import ./tips { full_tip, hint_price, least_tip, try_price }
 
-pub fn show_shift(edit shift: Shift, has_colors: Bool = true) {
-  show_if_room(() => {
-    show_centered(() => draw_shift(shift, has_colors))
+pub fn show_shift(edit shift: Shift, has_colors: Bool = true, is_saved: Bool = true) {
+  notice = if is_saved { "" } else { "Not saved" }
+  show_if_room(notice, () => {
+    show_centered(() => {
+      var frame = draw_shift(shift, has_colors)
+      frame.put(screen_columns - notice.size, screen_rows - 1, notice, bad)  // below the help
+      frame
+    })
+
     on_move(shift.app?.is_running == true, move => shift.make(move))
     offer_help(edit shift.is_showing_help, "{help}\n\n{help_on_tips}")
   })
 }
 
+// There's room for two lines, if the help is to leave the last row in sight.
 const help_on_tips = """
-  A tip is {full_tip}, less {hint_price} for each lock hinted and {try_price} for each try after the first, but never under {least_tip}. A try is a haircut that leaves the chair. Going back to an earlier one is free. The tip is paid when n sends them off.
+  A tip is {full_tip}, less {hint_price} for each lock hinted and {try_price} for each try after the first, but at least {least_tip}. A try is a new haircut that leaves the chair.
   """
 
 const shift_key_rows: KeyRows = [

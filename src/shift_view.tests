@@ -143,3 +143,16 @@ test "the tries and the tip on the screen follow a plain model of the keys" (pre
     expect work(edit shift, key_for(press)).contains(" {tries}, tip {max(tip, 1)}, takings 0 ")
   }
 }
+
+test "every screen says so while the shift isn't saved, and hides nothing to do it" {
+  var shift = if each(true, false) { Shift.new(1) } else { closed_shift() }
+  var session = ui.Session.new(each((80, 24), (81, 25), (120, 50), (30, 2)))
+  session.send_keys(each("", "?"))
+  saved = render_shift(edit session, edit shift).text()
+  unsaved = session
+    .render((edit provider) => with ui.View = edit provider {
+      show_shift(edit shift, is_saved: false)
+    })
+    .text()
+  expect unsaved.contains("Not saved") and unsaved.replace("Not saved", "").trim() == saved.trim()
+}

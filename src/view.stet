@@ -46,18 +46,18 @@ pub fn show(edit app: App, has_colors: Bool = true) {
   })
 }
 
-fn show_if_room(show_game: fn()) {
+fn show_if_room(notice: Str = "", show_game: fn()) {
   ui.with_size((columns, rows) => {
-    if columns < screen_columns or rows < screen_rows { ask_for_room() } else { show_game() }
+    if columns < screen_columns or rows < screen_rows { ask_for_room(notice) } else { show_game() }
   })
 
   if ui.is_pressed(:char('q')) { ui.quit() }
 }
 
 // This isn't given the game, so nothing can happen to hair that the player can't see.
-fn ask_for_room() {
+fn ask_for_room(notice: Str) {
   ui.label("Please enlarge to {screen_columns}x{screen_rows}.", style: warning)
-  ui.label("q quits.")
+  ui.label("q quits. {notice}")
 }
 
 fn show_centered(draw: fn() -> Frame) {

@@ -1,0 +1,158 @@
+// These tests run the real main on a simulated machine, which has a disk.
+import extra/tui
+import server/scenarios {
+  HostProcess, becomes_true, main_host, read_file, run_command, set_disk_fault, start_command, wait,
+  write_file,
+}
+import ./main
+
+with scenarios
+
+fn on_machine(scene: fn()) { scenarios.run(main.main, autostart: false, scene) }
+
+const right = "\x1b[C"
+
+fn screen(game: HostProcess) -> Text {
+  var pane = tui.Pane.new(80, 24, 0)
+  _ = pane.push(game.terminal_output().bytes)
+  pane.frame(0).text()
+}
+
+// Types these keys, and returns the screen once the game is idle.
+fn press(game: HostProcess, keys: Str) -> Text {
+  game.type_text(keys)
+  wait(1s)
+  screen(game)
+}
+
+fn launch(arguments: Str) -> HostProcess {
+  game = start_command(arguments, has_terminal: true)
+  expect becomes_true(1s, () => screen(game).contains("q quit"))
+  game
+}
+
+fn quit(game: HostProcess) {
+  game.type_text("q")
+  expect game.wait_for_exit(1s) == 0
+}
+
+fn all_files() -> Map<Text, List<u8>> { main_host().edit_disk(disk => copy disk.files) }
+
+test "a free game writes nothing" {
+  on_machine(() => {
+    before = all_files()
+    game = launch("--seed 1")
+    expect press(game, "h {right}").contains("customer 1, seed 1")
+    quit(game)
+    expect all_files() == before
+  })
+}
+
+test "a shift on a random seed is saved before any key" {
+  on_machine(() => {
+    game = launch("--shift save")
+    first = screen(game)
+    game.signal(:kill)
+    expect first.contains("customer 1 of 6") and read_file("save") is not none
+    expect screen(launch("--shift save")) == first
+  })
+}
+
+test "hints and tries aren't charged again after coming back" {
+  on_machine(() => {
+    game = launch("--seed 1 --shift save")
+    expect press(game, "1hh2h").contains("0 tries, tip 16,")
+    expect press(game, right).contains("1 try, tip 16,")
+    expect press(game, "r ").contains("1 try, tip 16,")
+    expect press(game, right).contains("2 tries, tip 15,")
+    quit(game)
+    expect press(launch("--shift save"), "ru{right}h").contains("2 tries, tip 15,")
+  })
+}
+
+test "a game that's killed comes back with its day, haircut, hint and marks" {
+  on_machine(() => {
+    game = launch("--seed 1 --shift save")
+    for at, snips in [13, 5, 9, 9, 4, 10, 11, 8, 9] {
+      game.type_text("{at + 1}" + " ".repeat(snips))
+    }
+
+    expect press(game, "").contains(" 30  50  50  50  50  50  50  50  50")
+    before = press(game, "{right.repeat(30)}r1 h{right.repeat(7)}")
+    game.signal(:kill)
+
+    after = screen(launch(each("--shift save", "--seed 1 --shift save")))
+    expect after == before and after.contains("2 tries, tip 17,") and after.contains("\nDay 7 ")
+    expect after.contains("fringe: held down (cut to 30)") and after.contains("mm     41 ")
+    expect after.words().filter(word => word.contains("✓") or word.contains("✗")).join(" ")
+      == "✗ ✓ (✗) (✓)"
+  })
+}
+
+test "a refusal gives its reason, and changes and makes no file" {
+  on_machine(() => {
+    quit(launch("--seed 1 --shift save"))
+    good = read_file("save") else panic("it wasn't saved")
+    write_file("empty", "")
+    write_file("hello", "hello")
+    write_file("half", good.first_bytes(good.size / 2))
+    write_file("short", good.replace(`"snips":[0`, `"snips":[16`))
+    write_file("late", good.replace(`"day":0`, `"day":31`))
+    write_file("folder/save", good)
+    before = all_files()
+    for (arguments, exit_code, reason) in [
+      ("--seed 2 --shift save", 2, "which is on seed 1"),
+      ("--customer 1 --shift save", 2, "--customer can't be used with --shift"),
+      ("--customer 1 --shift new", 2, "--customer can't be used with --shift"),
+      ("--shift empty", 1, "empty isn't a whole save"),
+      ("--shift hello", 1, "hello isn't a whole save"),
+      ("--shift half", 1, "half isn't a whole save"),
+      ("--shift short", 1, "short holds a lock under 10 mm"),
+      ("--shift late", 1, "late holds a day after the last occasion"),
+      ("--shift folder", 1, `"folder": `),
+      ("--shift nowhere/save", 1, `"nowhere/save": no such file or folder`),
+    ] {
+      refused = run_command(arguments)
+      expect refused.exit_code == exit_code
+        and refused.stderr.contains(reason)
+        and refused.stdout == ""
+      expect not run_command(arguments, has_terminal: true).stdout.contains("\x1b")
+      expect all_files() == before
+    }
+
+    set_disk_fault(:full)
+    for name in ["save", "new"] {
+      refused = run_command("--shift {name}")
+      expect refused.exit_code == 1
+        and refused.stderr.contains("\"{name}\": ")
+        and all_files() == before
+    }
+  })
+}
+
+test "play goes on if a save fails, and the screen says so until one succeeds" {
+  on_machine(() => {
+    game = launch("--seed 1 --shift save")
+    set_disk_fault(:full)
+    expect press(game, " ").contains("150 100") and screen(game).contains("Not saved")
+    set_disk_fault(:ok)
+    expect not press(game, " ").contains("Not saved")
+    quit(game)
+    expect screen(launch("--shift save")).contains("140 100")
+  })
+}
+
+test "a save that failed is tried again on leaving" {
+  on_machine(() => {
+    game = launch("--seed 1 --shift save")
+    set_disk_fault(:full)
+    expect press(game, " ").contains("Not saved")
+    has_room = each(true, false)
+    if has_room { set_disk_fault(:ok) }
+    if each(true, false) { quit(game) } else { game.signal(:term) }
+    expect game.wait_for_exit(1s) is not none
+    expect game.terminal_output().contains("the shift wasn't saved") == not has_room
+    set_disk_fault(:ok)
+    expect screen(launch("--shift save")).contains(if has_room { "150 100" } else { "160 100" })
+  })
+}
