@@ -21,7 +21,11 @@ pub fn resume(path: Path, seed: Int?) -> (Shift, SaveFile)? {
   claim before io.save(_, written, _) { last io.read returned had and written == had }
   claim if fails Refusal(_) { io.save never called }
 
-  contents = io.read(path) catch io.Error { reason: :missing, .. } { return none }
+  // Reading a pipe or a device might never end.
+  found = try io.stat(path)
+  if found.kind is not :file { fail io.error(path, :not_file) }
+
+  contents = io.read(path)
   saved = json.decode_saved<SavedShift>(contents) catch e { fail Refusal.not_a_save(e) }
   shift = Shift.resume(saved) catch flaw { fail Refusal.forbidden(flaw) }
   if seed is some(wanted) and wanted != shift.seed { fail Refusal.other_seed(shift.seed) }

@@ -1,3 +1,4 @@
+import file_details
 import system { FakeDisk }
 import ./samples { game_in }
 
@@ -109,4 +110,9 @@ test "a power cut as a tip is paid leaves it unpaid or paid once" {
   Disk.restart(each(0..4))
   found = shift_on_disk()
   expect found == shift or (found == before and not file.is_saved)
+}
+
+test "a named pipe is refused, and isn't waited for" {
+  file_details.make_pipe("save", 0x180)
+  expect resume("save", none) fails io.Error { reason: :not_file, .. }
 }
