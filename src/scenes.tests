@@ -156,3 +156,54 @@ test "a save that failed is tried again on leaving" {
     expect screen(launch("--shift save")).contains(if has_room { "150 100" } else { "160 100" })
   })
 }
+
+// Hints all nine locks, cuts to the hints on the screen, and steps to the last day.
+fn follow_hints(game: HostProcess) {
+  for lock in 1..=9 {
+    shown = press(game, "{lock}h")
+    (_, some(rest)) = shown.cut_text("(cut to ") else panic("there's no hint")
+    length = rest.cut(')').0.to_int() else panic("the hint isn't a number")
+    game.type_text(" ".repeat(15) + "u".repeat(length / 10 - 1))
+  }
+
+  expect press(game, right.repeat(42)).contains("Perfect")
+}
+
+test "whatever fails as a customer is sent off, the tip is paid once" {
+  set_time_limit(120s)
+  on_machine(() => {
+    game = launch("--seed 1 --shift save")
+    follow_hints(game)
+    simulate(() => {
+      game.type_text("n")
+      wait(1s)
+    })
+
+    game.signal(:kill)
+    expect press(launch("--shift save"), "n").contains("tip 20, takings 2  customer 2 of 6")
+  })
+}
+
+test "of two games that share a file, the last to save wins, and neither sees the other" {
+  on_machine(() => {
+    games = [launch("--seed 1 --shift save"), launch("--shift save")]
+    expect press(games[0], " ").contains("150 100") and press(games[1], "2 ").contains("160  90")
+    quit(games[0])
+    expect screen(launch("--shift save")) == screen(games[1])
+  })
+}
+
+test "two games that save at the same time leave one's whole save" {
+  on_machine(() => {
+    games = [launch("--seed 1 --shift save"), launch("--shift save")]
+    simulate(only: [], () => {
+      games[0].type_text(" h")
+      games[1].type_text("2 {right}")
+      wait(5s)
+    })
+
+    expect games.all(game => not screen(game).contains("Not saved"))
+    found = screen(launch("--shift save"))
+    expect games.any(game => screen(game) == found)
+  })
+}
