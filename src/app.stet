@@ -183,7 +183,12 @@ pub fn App.hint(self, lock: Lock) -> Length? {
   if @hinted.has(lock) { @customer.solution.length_on(0, lock) } else { none }
 }
 
-pub fn App.tally(self) -> Tally { Tally { hints: @hinted.size, tries: @tried.size } }
+pub fn App.tally(self) -> Tally {
+  claim never panics
+
+  proof pigeonhole_in_range(@hinted.keys(), lock => Int(lock), 0, lock_count)
+  Tally { hints: @hinted.size, tries: @tried.size }
+}
 
 // Says that the player last saw this day with the present haircut.
 pub spec fn App.has_seen(self, day: Day) -> Bool { @seen.get(day) == @haircut }

@@ -23,7 +23,32 @@ pub table Flaw     | message: LogLine {
   miscounted_tries | "marks that don't match the haircuts tried"
 }
 
+// Says that the rules allow this game with this customer.
+pub spec fn SavedGame.suits(self, customer: Customer) -> Bool {
+  customer.hair().allows(@snips)
+    and @day <= @seen.size <= customer.last_day()
+    and @tried.is_empty() == @seen.is_empty()
+    and every cut in @tried { customer.hair().allows(cut) }
+    and every at in 0..@seen.size {
+      @tried.has(@seen[at]) and (at >= @day or @seen[at] == @snips)
+    }
+}
+
+pub spec fn SavedGame.describes(self, app: App) -> Bool {
+  @snips == app.haircut.snips
+    and @day == app.day
+    and @selected == app.selected
+    and @hinted == app.hinted
+    and @tried == app.tried
+    and @seen.size == app.seen.size
+    and every day: Day {
+      if app.seen.get(day) is some(earlier) { @seen.get(day - 1) == earlier.snips }
+    }
+}
+
 pub fn App.saved(self) -> SavedGame {
+  claim result.describes(self) and result.suits(@customer)
+
   SavedGame {
     snips: @haircut.snips,
     day: @day,
@@ -35,6 +60,18 @@ pub fn App.saved(self) -> SavedGame {
 }
 
 pub fn App.resume(seed: Int, number: Number, saved: SavedGame) -> App {
+  claim succeeds == saved.suits(Customer.new(seed, number))
+  claim if succeeds { saved.describes(result) }
+  claim if succeeds {
+    result.refusal is none and not result.is_showing_help and not result.is_running
+  }
+
+  claim if succeeds {
+    result.seed == seed
+      and result.number == number
+      and result.customer == Customer.new(seed, number)
+  }
+
   customer = Customer.new(seed, number)
   hair = customer.hair()
   haircut = Haircut.of(hair, saved.snips) else fail Flaw.short_lock
@@ -45,6 +82,16 @@ pub fn App.resume(seed: Int, number: Number, saved: SavedGame) -> App {
 
   var seen = Map<Day, Haircut>()
   for at, cut in saved.seen {
+    invariant seen.size == at
+    invariant every day: Day { seen.has(day) == (1 <= day <= at) }
+    invariant every day: Day {
+      if seen.get(day) is some(earlier) {
+        earlier.hair == hair
+          and saved.seen.get(day - 1) == earlier.snips
+          and saved.tried.has(earlier.snips)
+      }
+    }
+
     seen[at + 1] = Haircut.of(hair, cut) else fail Flaw.short_lock
     if not saved.tried.has(cut) { fail Flaw.miscounted_tries }
   }
@@ -60,4 +107,21 @@ pub fn App.resume(seed: Int, number: Number, saved: SavedGame) -> App {
     tried: saved.tried,
     seen,
   }
+}
+
+// Says that this is the same game as `left`, with the help closed and the days stopped.
+pub spec fn App.picks_up(self, left: App) -> Bool {
+  self == App { ..left, refusal: none, is_showing_help: false, is_running: false }
+}
+
+// A save leaves nothing out: it describes just one game with a given customer.
+pub proof fn one_game_per_save(saved: SavedGame, left: App, found: App) {
+  require saved.describes(left) and saved.describes(found)
+  require found.seed == left.seed
+    and found.number == left.number
+    and found.customer == left.customer
+  require found.refusal is none and not found.is_showing_help and not found.is_running
+  claim found.picks_up(left)
+
+  prove every day: Day { found.seen.get(day) == left.seen.get(day) }
 }

@@ -83,6 +83,15 @@ pub fn Shift.make(edit self, move: Move) {
       }
   }
 
+  // The customer stays until paid, and the next one starts afresh.
+  claim if old @app is some(before) and @app is some(after) {
+    if @paid == old @paid {
+      after.customer == before.customer
+    } else {
+      identical(after, App.new(@seed, before.number + 1))
+    }
+  }
+
   // At the till, the only move is to start the next shift, which keeps just the best total.
   claim if old @app is none {
     if move is :call_next {
