@@ -269,6 +269,8 @@ pub fn App.go_on(edit self) {
   if not @is_running { return @run_one_day() }
   while @is_running {
     invariant if @is_running { @day < @customer.last_day() }
+
+    // No occasion has been passed, and the run only goes on if today isn't one.
     invariant every booking in @customer.bookings {
       not (old @day < booking.day < @day + if @is_running { 1 } else { 0 })
     }

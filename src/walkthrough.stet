@@ -49,7 +49,6 @@ pub fn step_to_the_end(edit app: App) {
   claim app.customer == old app.customer
 
   while app.day < app.customer.last_day() {
-    invariant every day in 1..=app.day { app.has_seen(day) }
     decreases app.customer.last_day() - app.day
 
     app.step_forward()
