@@ -1,10 +1,13 @@
 // These tests run the real main on a simulated machine, which has a disk.
+import json
 import extra/tui
 import server/scenarios {
   HostProcess, becomes_true, main_host, read_file, run_command, set_disk_fault, start_command, wait,
   write_file,
 }
 import ./main
+import ./samples
+import ./shift { Shift }
 
 with scenarios
 
@@ -157,23 +160,13 @@ test "a save that failed is tried again on leaving" {
   })
 }
 
-// Hints all nine locks, cuts to the hints on the screen, and steps to the last day.
-fn follow_hints(game: HostProcess) {
-  for lock in 1..=9 {
-    shown = press(game, "{lock}h")
-    (_, some(rest)) = shown.cut_text("(cut to ") else panic("there's no hint")
-    length = rest.cut(')').0.to_int() else panic("the hint isn't a number")
-    game.type_text(" ".repeat(15) + "u".repeat(length / 10 - 1))
-  }
-
-  expect press(game, right.repeat(42)).contains("Perfect")
-}
-
 test "whatever fails as a customer is sent off, the tip is paid once" {
   set_time_limit(120s)
   on_machine(() => {
-    game = launch("--seed 1 --shift save")
-    follow_hints(game)
+    var shift = Shift.new(1)
+    samples.delight(edit shift, hints: 9)
+    write_file("save", json.encode(shift.saved()))
+    game = launch("--shift save")
     simulate(() => {
       game.type_text("n")
       wait(1s)
