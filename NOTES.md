@@ -29,6 +29,6 @@ None.
 - While the terminal is too small, the game waits: no day passes, and no key does anything but quit.
 - Days that are running go on behind the help, as far as the next occasion.
 - In a shift, the game's title gives way if a long seed leaves no room for it beside the tip.
-- A save is refused unless some play could have led to it. So a mark has to come from a haircut that counts as a try.
+- A save is refused if its parts disagree, as when a mark comes from a haircut that doesn't count as a try. One that's edited by hand within the rules is accepted.
 - A save that failed is tried again at the next change, and on quitting. If that last one fails too, the reason goes to standard error, and the exit code is as usual.
 - A shift's file is written before the terminal is looked at, so a run with no terminal still begins the shift.

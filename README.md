@@ -5,6 +5,7 @@ A barber's puzzle for the terminal. A customer wants to look tidy for an intervi
     stet build
     tmp/main
     tmp/main --seed 1 --customer 5
+    tmp/main --shift my-shift.json
 
 The seed and the customer's number are at the top of the screen, and give the same puzzle again. The terminal has to be at least 80 by 24. With fewer than 256 colors, or with `NO_COLOR`, the head is drawn in characters. There the eyebrow is `~`, the eye `o`, the ear `@`, the collar `=` and the clothes `#`, and each sign stays until hair is on what it stands for. A half-covered `o` is `u`, and a half-covered `@` is `a`. White hair is `▒`, and a lock that sticks up has `↑` at its root.
 
@@ -23,8 +24,22 @@ The seed and the customer's number are at the top of the screen, and give the sa
 
 Each lock grows by its own 1 to 4 mm a day. Under 50 mm it stands up, unless a long lock lies on its root. From 50 mm it falls over its neighbors. One lock is a cowlick, which springs up at one awkward length.
 
+## Working a shift
+`--shift FILE` plays customers 1 to 6 of a seed for tips. If FILE doesn't exist, a shift begins on `--seed` or a random seed. If it does, you're back where you left off. The top row shows this customer's tries and tip, and the takings so far.
+
+A tip is 20, less 2 for each lock hinted and 1 for each try after the first, and never under 1. A try is a haircut that leaves the chair, even uncut or for one day. Going back to an earlier one is free, and so is snipping. The tip is paid when `n` sends off a delighted customer.
+
+After the sixth, the till shows each tip, the total out of 120, the best total in this file, and a rank: Master barber from 100, Barber from 60, or else Apprentice. There `n` starts a shift on the next seed.
+
+FILE is saved at the start and at every change. Killing the program leaves a whole save, and perhaps a hidden temporary file beside it. If a save fails, play goes on, and the screen says "Not saved" until one succeeds. **If two games share a file, the last to save wins.**
+
+| Exit code | Why it won't start. FILE is left as it was |
+|-|-|
+| 2 | `--customer` with `--shift`, or a `--seed` other than the saved one |
+| 1 | FILE can't be read or written, isn't a whole save, or holds what the rules forbid |
+
 ## What's proved
-The proofs cover the rules and the state of a game. They stop short of the keyboard, the screen, the shape of a single lock and what a request means. Those about a new customer suppose that the search for one ends.
+The proofs cover the rules and the state of a game. They stop short of the keyboard, the screen, the disk, the shape of a single lock and what a request means. Those about a new customer suppose that the search for one ends.
 
 - In the chair, a snip takes 10 mm off the selected lock and no other, unless less than 10 mm would be left. Taking one back puts 10 mm on again, and no lock leaves the chair longer than it came in.
 - Nothing changes a customer's haircut outside the chair. Nor does picking a lock, asking for a hint, moving through the days or a refused call for the next customer.
@@ -37,6 +52,11 @@ The proofs cover the rules and the state of a game. They stop short of the keybo
 - A request has a verdict once its day has been reached. That's up to date just when the day was last seen with the present haircut, and then it comes from that haircut's picture on that day.
 - A customer is delighted just when every request has an up-to-date verdict that it's met, and the next one can be called just then. No move sends one away with a request unmet.
 - Working out a picture and judging it never crashes or hangs.
+- A try is counted just when a haircut is out of the chair for the first time, and a hint just the first time that it's asked for that lock. The tip follows from those counts as above, and never rises.
+- In a shift, the takings are the sum of the tips paid. A tip is paid just when a delighted customer is sent off, as it then stands. The next customer then starts afresh, or after the sixth the till opens, and there's no other way past one.
+- At the till, the only move starts a shift on the next seed. The best total is never lost, and only a finished shift raises it.
+- The text of a shift's own save is never refused as damaged or forbidden. It gives back the same customer or till, haircut, day, selected lock, marks, hints, haircuts tried, tips and best total (src/coming_back.stet).
+- A free game uses no file, and a shift writes only by replacing a file whole. Resuming writes nothing if the contents or the seed are refused, and otherwise only the bytes that it read.
 
 The two rules about which haircuts satisfy a customer, and the one that locks don't all grow alike, are checked as each customer is made up, and the proofs show that nobody gets past those checks.
 
@@ -47,3 +67,5 @@ The two rules about which haircuts satisfy a customer, and the one that locks do
 - That a standing lock is drawn upright, a sprung one as a curl and any other lying down, for every lock at every length. Generated heads test that nothing that sticks up is buried, and which locks hold down which is tested for every pair, at every length of the long one.
 - That the keys do what the table says, and that only quitting works while the terminal is too small. Generated keys are compared with a plain model, and a script plays six customers in the built program by following the hints.
 - That the search for a customer ends, and that its occasions differ and its requests are on different topics. It checks as it runs that every occasion matters.
+- That the keys make the same moves in a shift, and that its score, help and till are right and fit the screen. That includes the rank. Generated keys are compared with a plain model of the tip.
+- That every change reaches the file, that only a missing file begins a new shift, and each refusal's message and exit code. Simulated runs are killed, lose power, meet a full or failing disk and share a file. A script works two shifts in the built program, and takes its folder away.
