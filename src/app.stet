@@ -185,6 +185,7 @@ pub fn App.hint(self, lock: Lock) -> Length? {
 
 pub fn App.tally(self) -> Tally {
   claim never panics
+  claim result.hints == @hinted.size and result.tries == @tried.size
 
   proof pigeonhole_in_range(@hinted.keys(), lock => Int(lock), 0, lock_count)
   Tally { hints: @hinted.size, tries: @tried.size }

@@ -45,6 +45,7 @@ pub type Shift {
 
 pub fn Shift.new(seed: Int, earlier_best: Best = 0) -> Shift {
   claim result.seed == seed and result.paid.is_empty() and result.earlier_best == earlier_best
+  claim result.takings() == 0 and result.best() == earlier_best
   claim result.app is some(app) and identical(app, App.new(seed, 1))
 
   Shift { seed, app: App.new(seed, 1), earlier_best }
