@@ -192,7 +192,8 @@ test "two games that save at the same time leave one's whole save" {
     simulate(only: [], () => {
       games[0].type_text(" h")
       games[1].type_text("2 {right}")
-      wait(5s)
+      expect becomes_true(1m, () => screen(games[0]).contains("tip 18"))
+      expect becomes_true(1m, () => screen(games[1]).contains("1 try"))
     })
 
     expect games.all(game => not screen(game).contains("Not saved"))
