@@ -13,6 +13,8 @@ None.
 7. Quitting a shift and coming back gains and loses me nothing: from the same day, the same keys give the same marks and takings.
 8. A customer's tip never rises, and is paid exactly once, only when that customer is delighted. The takings are the sum of the tips paid.
 9. A file that's refused is never changed, and a good save is never left half written.
+10. Lighting a lock or putting it out never changes my haircut, the day, a mark, my tries or my tip.
+11. With no lock lit, the head out of the chair is just the picture that's judged, with nothing drawn over it.
 
 ## Other rules
 - The scissors stop at 10 mm.
@@ -23,7 +25,8 @@ None.
 - Any haircut that meets the requests wins. Hints all come from one such haircut, and cost nothing outside a shift.
 - One pixel counts: a single pixel of hair on the collar is on the collar. So hair never has a color close to that of anything that's judged.
 - A lock that sticks up is drawn in front of those that lie down. On the back and the nape, it sticks out behind.
-- Nothing is judged in the chair, so there the selected lock shows through the others, and each root has its number.
+- In the chair the selected lock always shows through the others, and each root has its number. On other days it shows through only while it's lit, and there are no numbers.
+- Putting the light out clears the message about a refused key, as picking a lock does. With nothing lit, Esc does nothing.
 - The first customer always has an interview on day 7 and a wedding on day 30. From the fourth there are three occasions, and from the third every other customer has a white streak.
 - No customer is satisfied by no cut, by clippers all over, or by the same amount off everywhere.
 - While the terminal is too small, the game waits: no day passes, and no key does anything but quit.
