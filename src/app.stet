@@ -25,6 +25,7 @@ pub type Move =
   | select(Lock)
   | select_next
   | select_previous
+  | put_out_light
   | snip
   | take_back_snip
   | ask_for_hint
@@ -42,6 +43,8 @@ pub type App {
   pub readonly haircut: Haircut,
   pub readonly day: Day = 0,
   pub readonly selected: Lock = :fringe,
+  // Whether the selected lock has been lit up since the haircut left the chair.
+  pub readonly is_lit: Bool = false,
   pub readonly refusal: Refusal? = none,
   pub is_showing_help: Bool = false,
   // The locks for which the player has asked to see a length that works.
@@ -56,6 +59,8 @@ pub type App {
   // The player cuts the same hair that the requests came from.
   claim @haircut.hair == @customer.solution.hair
   claim @day <= @customer.last_day()
+  // A haircut always leaves the chair unlit.
+  claim @day > 0 or not @is_lit
   // The day on the screen counts as seen, so its marks are never missing or out of date.
   claim @day == 0 or @seen.get(@day) == @haircut
   // So do the days on the way to it, and no day was ever skipped.
@@ -99,23 +104,35 @@ pub fn App.new(seed: Int, number: Number) -> App {
 pub fn App.is_in_chair(self) -> Bool { @day == 0 }
 
 pub fn App.select(edit self, lock: Lock) {
-  claim identical(self, App { ..old self, selected: lock, refusal: none })
+  claim identical(self, App { ..old self, selected: lock, is_lit: @day > 0, refusal: none })
 
   @selected = lock
+  @is_lit = not @is_in_chair()
   @refusal = none
 }
 
 // The selection goes around the head, so the fringe comes after the temple.
 pub fn App.select_next(edit self) {
-  claim identical(self, App { ..old self, selected: @selected, refusal: none })
+  claim identical(self, App { ..old self, selected: @selected, is_lit: @day > 0, refusal: none })
 
   @select(Lock.all[(Int(@selected) + 1) % lock_count])
 }
 
 pub fn App.select_previous(edit self) {
-  claim identical(self, App { ..old self, selected: @selected, refusal: none })
+  claim identical(self, App { ..old self, selected: @selected, is_lit: @day > 0, refusal: none })
 
   @select(Lock.all[(Int(@selected) + lock_count - 1) % lock_count])
+}
+
+pub fn App.put_out_light(edit self) {
+  claim identical(
+    self,
+    if old @is_lit { App { ..old self, is_lit: false, refusal: none } } else { old self },
+  )
+
+  if not @is_lit { return }
+  @is_lit = false
+  @refusal = none
 }
 
 pub fn App.snip(edit self) {
@@ -205,6 +222,7 @@ fn App.go_to(edit self, day: Day) {
   proved require day <= @customer.last_day() and day <= @day + 1
 
   @day = day
+  if day == 0 { @is_lit = false }
   @is_running = false
   @refusal = none
   if day > 0 {
@@ -338,6 +356,15 @@ pub fn App.call_next_customer(edit self) {
   if @is_delighted() { self = App.new(@seed, @number + 1) } else { @refusal = :not_finished }
 }
 
+pub spec fn picks_a_lock(move: Move) -> Bool {
+  move is :select(_) | :select_next | :select_previous
+}
+
+// Says that nothing differs but the selection, the light and the message about a refused key.
+pub spec fn App.is_same_game_as(self, other: App) -> Bool {
+  identical(self, App { ..other, selected: @selected, is_lit: @is_lit, refusal: @refusal })
+}
+
 pub fn App.make(edit self, move: Move) {
   claim if move is not :call_next { @seed == old @seed and @number == old @number }
 
@@ -357,10 +384,19 @@ pub fn App.make(edit self, move: Move) {
     identical(@hinted, old @hinted)
   }
 
+  // Picking a lock lights it until it's put out, or the customer is back in the chair.
+  claim @is_lit
+    == (@day > 0 and (picks_a_lock(move) or (old @is_lit and move is not :put_out_light)))
+  claim if not picks_a_lock(move) and @number == old @number { @selected == old @selected }
+
+  // The light changes nothing in the game, and doesn't stop days that are running.
+  claim if picks_a_lock(move) or move is :put_out_light { @is_same_game_as(old self) }
+
   match move {
     :select(lock) => @select(lock)
     :select_next => @select_next()
     :select_previous => @select_previous()
+    :put_out_light => @put_out_light()
     :snip => @snip()
     :take_back_snip => @take_back_snip()
     :ask_for_hint => @ask_for_hint()

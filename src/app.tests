@@ -63,3 +63,39 @@ test "a lock's hint counts once" {
 
   expect app.tally() == Tally { hints: 2, tries: 0 }
 }
+
+test "any way of picking a lock lights it, but only out of the chair" {
+  var app = App.new(1, 1)
+  pick = each(Move.select(:fringe), :select(:crown), :select_next, :select_previous)
+  app.make(pick)
+  app.step_forward()
+  expect not app.is_lit
+  app.make(pick)
+  expect app.is_lit
+}
+
+test "any way back to the chair puts the light out" {
+  (day, move) = each((1, Move.step_back), (7, :rewind), (30, :go_on), (30, :call_next))
+  var app = App.new(1, 1)
+  recut(edit app, copy app.customer.solution)
+  step_to(edit app, day)
+  app.select(:crown)
+  app.make(move)
+  expect app.is_in_chair()
+  app.step_forward()
+  expect not app.is_lit
+}
+
+test "putting out the light keeps the selection, and does nothing if there's no light" {
+  var app = App.new(1, 1)
+  app.select(:crown)
+  step_to(edit app, each(0, 7))
+  app.call_next_customer()
+  refused = copy app
+  app.put_out_light()
+  expect app == refused
+
+  app.select(:crown)
+  app.put_out_light()
+  expect app == App { ..refused, refusal: none }
+}

@@ -63,7 +63,10 @@ pub fn App.resume(seed: Int, number: Number, saved: SavedGame) -> App {
   claim succeeds == saved.suits(Customer.new(seed, number))
   claim if succeeds { saved.describes(result) }
   claim if succeeds {
-    result.refusal is none and not result.is_showing_help and not result.is_running
+    result.refusal is none
+      and not result.is_showing_help
+      and not result.is_running
+      and not result.is_lit
   }
 
   claim if succeeds {
@@ -109,9 +112,10 @@ pub fn App.resume(seed: Int, number: Number, saved: SavedGame) -> App {
   }
 }
 
-// Says that this is the same game as `left`, with the help closed and the days stopped.
+// Says that this is the same game as `left`, with the help closed, the days stopped and the
+// light out.
 pub spec fn App.picks_up(self, left: App) -> Bool {
-  self == App { ..left, refusal: none, is_showing_help: false, is_running: false }
+  self == App { ..left, refusal: none, is_showing_help: false, is_running: false, is_lit: false }
 }
 
 // A save leaves nothing out: it describes just one game with a given customer.
@@ -121,6 +125,7 @@ pub proof fn one_game_per_save(saved: SavedGame, left: App, found: App) {
     and found.number == left.number
     and found.customer == left.customer
   require found.refusal is none and not found.is_showing_help and not found.is_running
+  require not found.is_lit
   claim found.picks_up(left)
 
   prove every day: Day { found.seen.get(day) == left.seen.get(day) }

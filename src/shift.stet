@@ -1,7 +1,7 @@
 // A shift of six customers, and the tips that they pay. This module knows nothing about the screen
 // or the disk.
 import json { Json }
-import ./app { App, Flaw, Move, SavedGame }
+import ./app { App, Flaw, Move, SavedGame, picks_a_lock }
 import ./booking { all_met }
 import ./tips { Tally, full_tip, least_tip }
 
@@ -91,6 +91,11 @@ pub fn Shift.make(edit self, move: Move) {
     } else {
       identical(after, App.new(@seed, before.number + 1))
     }
+  }
+
+  // The light costs nothing, and changes nothing in the game.
+  claim if old @app is some(before) and (picks_a_lock(move) or move is :put_out_light) {
+    @app is some(after) and after.is_same_game_as(before)
   }
 
   // At the till, the only move is to start the next shift, which keeps just the best total.
