@@ -92,6 +92,21 @@ test "a game that's killed comes back with its day, haircut, hint and marks" {
   })
 }
 
+test "the light costs nothing, and a shift comes back without it" {
+  on_machine(() => {
+    game = launch("--seed 1 --shift save")
+    _ = press(game, "{right.repeat(7)}5")
+    unlit = press(game, "\x1b")
+    lit = press(game, "4")
+    expect not unlit.contains("/") and lit.contains("/") and lit.contains("1 try, tip 20,")
+    quit(game)
+
+    back = screen(launch("--shift save"))
+    expect ["\nDay 7 ", "crown: falls", "1 try, tip 20,"].all(words => back.contains(words))
+    expect not back.contains("/")
+  })
+}
+
 test "a refusal gives its reason, and changes and makes no file" {
   on_machine(() => {
     quit(launch("--seed 1 --shift save"))

@@ -53,7 +53,7 @@ test "the tip stops at 1" {
 test "a shift's screen is a free game's, but for the title and the keys" {
   has_colors = each(true, false)
   var shift = Shift.new(1), app = first_game()
-  for keys in ["", "u", "3h  ", right.repeat(7), "r "] {
+  for keys in ["", "u", "3h  ", right.repeat(7), "4", escape, "r "] {
     (in_shift, free) = (work(edit shift, keys, has_colors), play(edit app, keys, has_colors).text())
     expect in_shift.lines()[1..keys_top] == free.lines()[1..keys_top]
     expect in_shift.lines()[keys_top].ends_with("h hint (costs 2)")

@@ -103,6 +103,7 @@ fn on_move(is_running: Bool, make: fn(Move)) {
 
   if ui.is_pressed(:down) { make(:select_next) }
   if ui.is_pressed(:up) { make(:select_previous) }
+  if ui.is_pressed(:escape) { make(:put_out_light) }
   if ui.is_pressed(:char(' ')) { make(:snip) }
   if ui.is_pressed(:char('u')) { make(:take_back_snip) }
   if ui.is_pressed(:char('h')) { make(:ask_for_hint) }
@@ -200,11 +201,13 @@ fn draw_keys(edit frame: Frame, rows: KeyRows) {
   }
 }
 
-// The lock in the barber's hand shows through any that lie on it. That's only so in the chair,
-// where nothing is judged.
+// The lock in the barber's hand shows through any that lie on it. Out of the chair, that's only so
+// while it's lit.
 fn lock_in_hand(app: App, picture: Picture) -> Stencil? {
-  if not app.is_in_chair() { return none }
-  length = app.haircut.length_on(0, app.selected)
+  claim (result is none) == (app.day > 0 and not app.is_lit)
+
+  if not app.is_in_chair() and not app.is_lit { return none }
+  length = app.haircut.length_on(app.day, app.selected)
   strokes.covered_by(app.selected, length, picture.pose_of(app.selected))
 }
 

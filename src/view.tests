@@ -1,14 +1,17 @@
 // A Session runs the view with no terminal.
 import random
+import extra/tui { Color }
 import ./hair { Haircut }
 import ./request { Request }
-import ./samples { recut, step_to }
+import ./samples { colors_in, recut, step_to }
 import ./sight { Sight }
+import ./portrait
 
 const up = "\x1b[A"
 const down = "\x1b[B"
 const right = "\x1b[C"
 const left = "\x1b[D"
+const escape = "\x1b"
 
 fn render(edit session: ui.Session, edit app: App, has_colors: Bool = true) -> Frame {
   session.render((edit provider) => with ui.View = edit provider { show(edit app, has_colors) })
@@ -247,14 +250,159 @@ test "no keys break the game, or change the hair outside the chair" (choices: Li
   }
 }
 
-type Press = pick(Lock) | arrow_up | arrow_down | snip | take_back | hint | forward | back | rewind
+// Returns the pixels of the head that are pink, or that are in a cell with a `/`.
+fn lit_pixels(frame: Frame) -> List<Int> {
+  colors = colors_in(frame)
+  lines = frame.text().lines().map(line => line.pad_end(screen_columns).char_list())
+  List.filled_by(portrait.pixel_count, at => at).filter(at => {
+    (column, row) = (at % portrait.width, 2 + at / portrait.width)
+    colors[row * screen_columns + column] == Color.numbered(205) or lines[row / 2][column] == '/'
+  })
+}
+
+// Returns the pixels that a lock would light up. In characters, that takes whole cells.
+fn shape_of(lock: Lock, length: hair.Length, pose: Pose, has_colors: Bool = true) -> List<Int> {
+  stencil = strokes.covered_by(lock, length, pose)
+  List.filled_by(portrait.pixel_count, at => at).filter(at => {
+    other_half = at + if at / portrait.width % 2 == 0 { portrait.width } else { -portrait.width }
+    stencil[at] or (not has_colors and stencil[other_half])
+  })
+}
+
+fn head_in(frame: Frame) -> Frame {
+  var head = Frame.new((paint.columns, paint.rows))
+  for row, runs in frame.runs()[1..=paint.rows] { head.put_row(0, row, runs) }
+  head
+}
+
+test "picking a lock lights it and no other, and Esc puts it out" {
+  var app = first_game()
+  unlit = play(edit app, right.repeat(7))
+  expect lit_pixels(unlit) == []
+  expect lit_pixels(play(edit app, "4")) == shape_of(:crown, 147, :falling)
+
+  var expected = colors_in(head_in(unlit))
+  for at in shape_of(:back, 97, :falling) { expected[at] = :numbered(205) }
+  expect colors_in(head_in(play(edit app, down))) == expected
+
+  put_out = play(edit app, escape)
+  expect head_in(put_out).runs() == head_in(unlit).runs() and put_out.text().contains("back: falls")
+}
+
+fn is_under_a_number(at: Int) -> Bool {
+  Lock.all.any(lock => {
+    (column, row) = strokes.root(lock)
+    at % portrait.width == column and at / portrait.width / 2 == row / 2
+  })
+}
+
+test "a lit lock has the shape that it would have in the chair, with no numbers on it" {
+  has_colors = each(true, false)
+  var app = first_game()
+  in_chair = lit_pixels(play(edit app, "4", has_colors))
+  expect lit_pixels(play(edit app, " " + right.repeat(10), has_colors)) == []
+
+  frame = play(edit app, "4", has_colors)
+  expect app.haircut.length_on(10, :crown) == 140
+  expect lit_pixels(frame) == shape_of(:crown, 140, :falling, has_colors)
+  expect lit_pixels(frame).filter(at => not is_under_a_number(at)) == in_chair
+  expect not head_in(frame).text().bytes.any(byte => byte.is_digit())
+}
+
+// The first game in the chair, with the fringe at 20 mm and the rest at 50.
+fn cropped_game() -> App {
+  var app = first_game(), haircut = copy app.haircut
+  for lock in Lock.all {
+    haircut.trim_to(lock, if lock == :fringe { 20 } else { 50 })
+  }
+
+  recut(edit app, haircut)
+  app
+}
+
+test "the light shows which lock is on the collar, and a lock that's under another" {
+  var app = cropped_game()
+  step_to(edit app, 7)
+  picture = Picture.of(app.haircut, 7)
+  for (key, is_on_collar) in [("", false), ("7", false), ("6", true), ("1", false)] {
+    frame = play(edit app, key)
+    expect lit_pixels(frame).any(at => portrait.parts[at] is :collar) == is_on_collar
+    expect frame.text().contains("✗  Hair off the collar")
+      and frame.text().contains("✓  Hair out of the eye")
+  }
+
+  fringe = lit_pixels(play(edit app, ""))
+  expect fringe == shape_of(:fringe, 41, :held_down)
+  expect fringe.any(at => picture.pixels[at] == :hair(:forelock))
+}
+
+test "a lock stays lit as the days are stepped, and lies as it does each day" {
+  has_colors = each(true, false)
+  var app = cropped_game()
+  for (keys, length, pose) in [
+    ("{right}{right}2", 58, Pose.falling),
+    ("{right}", 62, :sprung),
+    ("{right}{right}", 70, :falling),
+    ("{left}", 66, :sprung),
+  ] {
+    expect lit_pixels(play(edit app, keys, has_colors))
+      == shape_of(:forelock, length, pose, has_colors)
+  }
+}
+
+test "the light outlasts the help and a run, but not the chair" {
+  var app = first_game(), session = ui.Session.new((80, 24))
+  session.send_keys("{right}4?{escape}")
+  closed = render(edit session, edit app)
+  expect not app.is_showing_help and lit_pixels(closed) == shape_of(:crown, 141, :falling)
+  expect lit_pixels(play(edit app, "{left}{right}")) == [] and app.day == 1
+
+  session.send_keys("4\r")
+  for day in 2..=7 {
+    expect lit_pixels(render(edit session, edit app)) == shape_of(:crown, 140 + day, :falling)
+    expect app.day == day
+    session.advance(day_time)
+  }
+
+  expect not app.is_running and lit_pixels(play(edit app, "r{right}")) == []
+}
+
+test "the days keep their pace while locks are lit and put out" {
+  var app = first_game(), session = ui.Session.new((80, 24))
+  session.send_keys("\r")
+  for at, key in ["", "4", escape, down, up, escape, "9"] {
+    session.send_keys(key)
+    _ = render(edit session, edit app)
+    expect app.day == at + 1 and app.is_lit == (key != "" and key != escape)
+    session.advance(day_time)
+  }
+}
+
+test "Esc does nothing in the chair" {
+  var app = first_game()
+  before = play(edit app, each("4", "4u", "{right}4r")).runs()
+  expect play(edit app, escape).runs() == before
+}
+
+type Press =
+  | pick(Lock)
+  | arrow_up
+  | arrow_down
+  | put_out
+  | snip
+  | take_back
+  | hint
+  | forward
+  | back
+  | rewind
+
 type Presses = List<(Press, u8)> where it.size <= 20
 
 const arrival_lengths: List<Int> = [160, 100, 140, 140, 90, 150, 160, 130, 140]
 const daily_growth: List<Int> = [3, 4, 2, 1, 1, 4, 4, 1, 2]
 
 // The first game, as README.md describes its keys.
-type Model { lengths: List<Int>, selected: Int = 0, day: Int = 0 }
+type Model { lengths: List<Int>, selected: Int = 0, day: Int = 0, is_lit: Bool = false }
 
 fn Model.press(edit self, press: Press) {
   match press {
@@ -267,8 +415,12 @@ fn Model.press(edit self, press: Press) {
     :forward => @day = min(@day + 1, 30)
     :back => @day = max(@day - 1, 0)
     :rewind => @day = 0
+    :put_out => @is_lit = false
     :snip | :take_back | :hint => {}
   }
+
+  if press is :pick(_) | :arrow_up | :arrow_down { @is_lit = true }
+  if @day == 0 { @is_lit = false }
 }
 
 fn key_for(press: Press) -> Text {
@@ -276,6 +428,7 @@ fn key_for(press: Press) -> Text {
     :pick(lock) => "{Int(lock) + 1}"
     :arrow_up => up
     :arrow_down => down
+    :put_out => escape
     :snip => " "
     :take_back => "u"
     :hint => "h"
@@ -306,5 +459,26 @@ test "the lengths on the screen follow a plain model of the keys" (presses: Pres
       if model.day == 0 { "In the chair" } else { "Day {model.day} " }
     )
     expect screen.contains(" {Lock.all[model.selected].title}: ")
+  }
+}
+
+test "the head out of the chair follows a plain model of the light" (presses: Presses) {
+  set_time_limit(120s)
+  var app = first_game(), model = Model { lengths: arrival_lengths }
+  for (press, _) in [(Press.forward, u8(0))] + presses {
+    model.press(press)
+    head = head_in(play(edit app, key_for(press)))
+    if model.day == 0 { continue }
+
+    picture = Picture.of(app.haircut, model.day)
+    palette = looks.palette(1, 1, false, app.todays_booking()?.occasion)
+    var expected = picture.pixels.map(pixel => Color.numbered(palette.of_pixel(pixel, none)))
+    if model.is_lit {
+      lock = Lock.all[model.selected]
+      length = model.lengths[model.selected] + daily_growth[model.selected] * model.day
+      for at in shape_of(lock, length, picture.pose_of(lock)) { expected[at] = :numbered(205) }
+    }
+
+    expect colors_in(head) == expected
   }
 }
