@@ -11,7 +11,8 @@ The seed and the customer's number are at the top of the screen, and give the sa
 
 | Key | What it does |
 |-|-|
-| ↑ ↓ or 1 to 9 | Pick a lock |
+| ↑ ↓ or 1 to 9 | Pick a lock. Out of the chair, that lights it up |
+| Esc | Put the light out, or close the help |
 | Space | Snip 10 mm off it, in the chair |
 | u | Take back one of its snips, in the chair |
 | h | Show its length in one haircut that works |
@@ -23,6 +24,8 @@ The seed and the customer's number are at the top of the screen, and give the sa
 | q | Quit |
 
 Each lock grows by its own 1 to 4 mm a day. Under 50 mm it stands up, unless a long lock lies on its root. From 50 mm it falls over its neighbors. One lock is a cowlick, which springs up at one awkward length.
+
+To see which lock is at fault on any day, pick it. It lights up as in the chair, pink or `/`, and shows through any locks that lie on it. It stays lit as the days go by, until Esc or a return to the chair. The light costs nothing in a shift, and isn't saved.
 
 ## Working a shift
 `--shift FILE` plays customers 1 to 6 of a seed for tips. If FILE doesn't exist, a shift begins on `--seed` or a random seed. If it does, you're back where you left off. The top row shows this customer's tries and tip, and the takings so far.

@@ -94,6 +94,16 @@ test "the help explains tips in a shift, and only there" {
   expect not screen_after("?").contains("tip")
 }
 
+test "the help tells of the light, and leaves the last row in sight" {
+  var shift = Shift.new(1)
+  for screen in [screen_after("?"), work(edit shift, "?")] {
+    expect screen.contains("picking a lock lights it up. Esc puts the light out.")
+    expect screen.contains("Give one haircut") and screen.contains("Esc closes this")
+    expect screen.lines()[23].starts_with("←→ step a day")
+      and screen.lines()[23].ends_with("q quit")
+  }
+}
+
 test "the till lists each customer, and then the total, the rank and the best" {
   var shift = closed_shift()
   screen = work(edit shift, "")

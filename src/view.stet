@@ -70,13 +70,14 @@ fn show_centered(draw: fn() -> Frame) {
 const help = """
   Give one haircut that suits every occasion. Cut in the chair, step through the days to see how it grows, and rewind to recut.
 
-  Each lock grows by its own amount a day. The sign by its number shows how it lies:
+  Each lock grows by its own amount a day. Its sign shows how it lies:
     ↑  Under {falling_length} mm it stands up,
     _  unless a long lock lies on its root and holds it down.
     ↓  From {falling_length} mm it falls, over the locks below it.
     ?  At one awkward length the cowlick springs up, whatever lies on it.
 
   A request gets ✓ or ✗ when you reach its day. After a recut the old mark stays in brackets until you look again.
+  Out of the chair, picking a lock lights it up. Esc puts the light out.
 
   Every customer can be satisfied. If you're stuck, h gives the selected lock's length in one haircut that works.
   """
