@@ -27,6 +27,7 @@ None.
 - A lock that sticks up is drawn in front of those that lie down. On the back and the nape, it sticks out behind.
 - In the chair the selected lock always shows through the others, and each root has its number. On other days it shows through only while it's lit, and there are no numbers.
 - Putting the light out clears the message about a refused key, as picking a lock does. With nothing lit, Esc does nothing.
+- Esc and a quick second key count as two keys. A terminal sends Alt with a key the same way, so that counts as Esc and the key too.
 - The first customer always has an interview on day 7 and a wedding on day 30. From the fourth there are three occasions, and from the third every other customer has a white streak.
 - No customer is satisfied by no cut, by clippers all over, or by the same amount off everywhere.
 - While the terminal is too small, the game waits: no day passes, and no key does anything but quit.

@@ -36,7 +36,8 @@ fn run_on_screen<S: Copy + Owned>(
   show: concurrent fn(edit S, edit ui.ViewProvider),
 ) -> u8 {
   (ending, received) = terminal.full_screen(time_to_stop, screen => with ScreenIo = screen.io() {
-    ui.run(edit state, show)
+    // Esc is a key of the game, so a key that arrives close behind it isn't taken for Alt.
+    ui.run(edit state, ui.Options { uses_alt: false }, show)
   }) catch e {
     return io.report(1, "haircut: can't use the terminal: {e}")
   }

@@ -107,6 +107,14 @@ test "the light costs nothing, and a shift comes back without it" {
   })
 }
 
+test "Esc and the key after it both count, even if they arrive together" {
+  on_machine(() => {
+    game = launch("--seed 1 --shift save")
+    expect press(game, "{right}5\x1b4").contains("crown: falls") and screen(game).contains("/")
+    expect press(game, "\x1b{right}").contains("\nDay 2 ") and not screen(game).contains("/")
+  })
+}
+
 test "a refusal gives its reason, and changes and makes no file" {
   on_machine(() => {
     quit(launch("--seed 1 --shift save"))

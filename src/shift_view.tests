@@ -9,7 +9,7 @@ fn render_shift(edit session: ui.Session, edit shift: Shift, has_colors: Bool = 
 // Types these keys, and returns the text on the screen.
 fn work(edit shift: Shift, keys: Str, has_colors: Bool = true) -> Text {
   var session = ui.Session.new((80, 24))
-  session.send_keys(keys)
+  session.send_keys(keys, uses_alt: false)
   render_shift(edit session, edit shift, has_colors).text()
 }
 

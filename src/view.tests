@@ -19,7 +19,7 @@ fn render(edit session: ui.Session, edit app: App, has_colors: Bool = true) -> F
 
 fn play(edit app: App, keys: Str, has_colors: Bool = true) -> Frame {
   var session = ui.Session.new((80, 24))
-  session.send_keys(keys)
+  session.send_keys(keys, uses_alt: false)
   render(edit session, edit app, has_colors)
 }
 
