@@ -1,7 +1,7 @@
 # Notes
 
 ## Open questions
-None.
+- Should a lit lock be allowed to hide what's being judged? Drawn just as in the chair, it can cover all of a white streak, a tuft, or in characters the last sliver of an eye, so that the head contradicts a mark. Rule 3 forbids that, so on an occasion the light leaves in sight what that day's requests are judged by, as README.md describes.
 
 ## Rules that must always hold
 1. Cutting never lengthens a lock, in millimeters, and no lock leaves the chair longer than it came in.

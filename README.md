@@ -27,6 +27,8 @@ Each lock grows by its own 1 to 4 mm a day. Under 50 mm it stands up, unless a l
 
 To see which lock is at fault on any day, pick it. It lights up as in the chair, pink or `/`, and shows through any locks that lie on it. It stays lit as the days go by, until Esc or a return to the chair. The light costs nothing in a shift, and isn't saved.
 
+On an occasion, the light leaves in sight what that day's requests are judged by. If they're about the white streak and it shows, a speck of it stays white. If they're about locks sticking up, other locks' tufts stay in front. In characters, it's the signs for those requests that stay, such as `=` or `↑`.
+
 ## Working a shift
 `--shift FILE` plays customers 1 to 6 of a seed for tips. If FILE doesn't exist, a shift begins on `--seed` or a random seed. If it does, you're back where you left off. The top row shows this customer's tries and tip, and the takings so far.
 

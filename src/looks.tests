@@ -1,6 +1,6 @@
 import ./hair { Lock }
 import ./portrait { Part }
-import ./samples { stands_out }
+import ./samples { pink, stands_out }
 
 expect name(Int.min_value(), 1) != name(Int.min_value(), 2)
 
@@ -26,7 +26,7 @@ test "a single pixel of hair stands out against anything that a request is about
     for occasion in Occasion.all {
       colors = palette(0, head, false, occasion)
       white = colors.of_pixel(:hair(:fringe), streak: :fringe)
-      for shade in Lock.all.map(lock => colors.of_pixel(:hair(lock), none)) + [white] {
+      for shade in Lock.all.map(lock => colors.of_pixel(:hair(lock), none)) + [white, pink] {
         for part in judged {
           behind = colors.of_part(part)
           if not stands_out(shade, against: behind) { lost.add("{shade} on {part} {behind}") }

@@ -1,9 +1,9 @@
 // Paints a picture on the terminal, with two pixels to a cell.
 import extra/tui { Frame, Style }
 import ./hair { Lock }
+import ./light { Light }
 import ./picture { Picture, Pixel }
 import ./portrait { Column, Part, Row, height, position, width }
-import ./strokes { Stencil }
 
 pub const columns = width
 pub const rows = height / 2
@@ -54,13 +54,27 @@ pub fn Palette.of_pixel(self, pixel: Pixel, streak: Lock?) -> u8 {
   }
 }
 
-pub fn draw(picture: Picture, palette: Palette, highlighted: Stencil? = none) -> Frame {
-  var colors = picture.pixels.map(pixel => palette.of_pixel(pixel, picture.streak))
-  if highlighted is some(stencil) {
-    for at, is_covered in stencil {
-      if is_covered { colors[at] = highlight }
+// On a day when they're judged, other locks' tufts stay in front of the light, and a streak that's
+// in sight keeps at least its last pixel.
+fn light_up(edit colors: List<u8>, picture: Picture, light: Light) {
+  last_white = colors.find_last_where(color => color == silver)
+  for at, is_covered in light.stencil {
+    is_another_tuft = picture.pixels[at] is :hair(lock)
+      and lock != light.lock
+      and picture.pose_of(lock) is :standing | :sprung
+    if is_covered and not (is_another_tuft and light.judged.has(:outline)) {
+      colors[at] = highlight
     }
   }
+
+  if light.judged.has(:streak) and last_white is some(at) and not colors.has(silver) {
+    colors[at] = silver
+  }
+}
+
+pub fn draw(picture: Picture, palette: Palette, in_hand: Light? = none) -> Frame {
+  var colors = picture.pixels.map(pixel => palette.of_pixel(pixel, picture.streak))
+  if in_hand is some(light) { light_up(edit colors, picture, light) }
 
   var frame = Frame.new((columns, rows))
   for row in 0..rows {

@@ -1,8 +1,11 @@
 import extra/tui { Color }
 import ./hair { Day, Hair, Haircut, Lock }
 import ./looks
-import ./samples { colors_in, even_hair, picture_of_one, random_pictures, stands_out }
+import ./samples {
+  colors_in, even_hair, light_on, picture_of, picture_of_one, pink, random_pictures, stands_out,
+}
 import ./sight { Sight }
+import ./request
 
 test "every pixel is painted in its own place" (hair: Hair, day: Day) {
   sample = looks.palette(0, 1, true, none)
@@ -42,4 +45,26 @@ test "the last sliver of an eye can be seen under a white fringe" {
   colors = colors_in(draw(picture, looks.palette(17, 5, false, none)))
   expect (colors[sliver], colors[above]) is (:numbered(eye), :numbered(fringe))
     and stands_out(eye, against: fringe)
+}
+
+test "a lit streak keeps one white pixel, but only if it's in sight and being judged" {
+  (crown, topic, whites) = each((10, request.Topic.streak, 1), (10, :back, 0), (160, :streak, 0))
+  picture = picture_of([(:back, 60), (:crown, crown)])
+  light = light_on(picture, :back, 60, [topic])
+  colors = colors_in(draw(picture, looks.palette(0, 1, false, none), light))
+  expect colors.count(color => color == :numbered(silver)) == whites
+  expect colors.count(color => color == :numbered(pink))
+    == light.stencil.count(is_lit => is_lit) - whites
+}
+
+test "a tuft stays in front of the light, but only if tufts are being judged" {
+  topic = each(request.Topic.all)
+  picture = picture_of([(:forelock, 100), (:temple, 40)])
+  light = light_on(picture, :forelock, 100, [topic])
+  colors = colors_in(draw(picture, looks.palette(0, 1, false, none), light))
+  is_covered = any at in 0..colors.size {
+    picture.pixels[at] == :hair(:temple) and colors[at] == :numbered(pink)
+  }
+
+  expect is_covered == (topic != :outline)
 }

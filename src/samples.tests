@@ -4,8 +4,11 @@ import random { Rng }
 import extra/tui { Color, Frame, Style }
 import ./app { App }
 import ./hair { ChairLength, Day, Hair, Haircut, Length, Lock }
+import ./light { Light }
 import ./picture { Picture }
+import ./request { Topic }
 import ./shift { Shift }
+import ./strokes
 
 pub fn even_hair(length: ChairLength) -> Hair {
   Hair { lengths: [length; 9], growth: [2; 9], cowlick: :crown, awkward_length: 70, streak: :back }
@@ -42,6 +45,13 @@ fn random_hair(edit rng: Rng) -> Hair {
   for edit growth in hair.growth { growth = min(rng.between(1, 4), rng.between(1, 4)) }
   hair
 }
+
+pub fn light_on(picture: Picture, lock: Lock, length: Length, take judged: List<Topic>) -> Light {
+  Light { lock, stencil: strokes.covered_by(lock, length, picture.pose_of(lock)), judged }
+}
+
+// The color of a lock that's lit.
+pub const pink: u8 = 205
 
 // Reads a frame back into colors, row by row.
 pub fn colors_in(frame: Frame) -> List<Color> {

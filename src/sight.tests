@@ -6,7 +6,7 @@ import ./paint { Palette }
 import ./picture { Picture }
 import ./portrait { Column, Part, Row }
 import ./request { Request }
-import ./samples { colors_in }
+import ./samples { colors_in, pink }
 import ./strokes
 
 type Cover = clear | partial | hidden
@@ -51,7 +51,7 @@ table curl_spot(lock: Lock) -> Spot? {
   else      => none
 }
 
-type Painting { colors: List<Color>, columns: Int, palette: Palette, streak: Lock? }
+type Painting { colors: List<Color>, columns: Int, palette: Palette, streak: Lock?, lit: Lock? }
 
 fn Painting.color_at(self, spot: Spot) -> Color { @colors[spot.1 * @columns + spot.0] }
 
@@ -62,6 +62,7 @@ fn Painting.is_bare(self, spot: Spot) -> Bool {
 
 fn Painting.has_lock_at(self, lock: Lock, spot: Spot) -> Bool {
   @color_at(spot) == :numbered(@palette.of_pixel(:hair(lock), @streak))
+    or (lock == @lit and @color_at(spot) == :numbered(pink))
 }
 
 fn Painting.has_tuft(self, lock: Lock) -> Bool {
@@ -80,14 +81,21 @@ fn Painting.cover_of(self, parts: [Part]) -> Cover {
   cover(showing, whole)
 }
 
-// Reads a painted head that begins on the frame's row `top`.
-pub fn Sight.of_colors(frame: Frame, palette: Palette, streak: Lock?, top: Int = 0) -> Sight {
+// Reads a painted head that begins on the frame's row `top`. Any pink hair is the lock `lit`.
+pub fn Sight.of_colors(
+  frame: Frame,
+  palette: Palette,
+  streak: Lock?,
+  top: Int = 0,
+  lit: Lock? = none,
+) -> Sight {
   colors = colors_in(frame)
   painting = Painting {
     colors: copy colors[2 * top * frame.columns..],
     columns: frame.columns,
     palette,
     streak,
+    lit,
   }
 
   curled =
@@ -127,7 +135,7 @@ fn sign_at(rows: [List<Char>], spot: Spot) -> Char { rows[spot.1 / 2][spot.0] }
 
 fn is_filled(rows: [List<Char>], spot: Spot) -> Bool {
   sign = sign_at(rows, spot)
-  sign is '█' | '▒' or sign == if spot.1 % 2 == 0 { '▀' } else { '▄' }
+  sign is '█' | '▒' | '/' or sign == if spot.1 % 2 == 0 { '▀' } else { '▄' }
 }
 
 pub fn Sight.meets(self, request: Request) -> Bool {

@@ -2,10 +2,12 @@
 // to stand for two pixels, so it shows whatever a request could turn on.
 import extra/tui { Frame, Style }
 import ./hair { Lock }
+import ./light { Light }
 import ./paint { columns, rows }
 import ./picture { Picture }
 import ./portrait { Part }
-import ./strokes { Stencil }
+import ./request { Topic }
+import ./strokes
 
 // A cell belongs to one of these. If it holds two, it belongs to the later.
 table Feature | sign: Str | is_judged: Bool {
@@ -101,7 +103,32 @@ fn whiten(edit cells: List<Cell>, at: Int) {
   cells[nearest] = :white
 }
 
-pub fn draw(picture: Picture, highlighted: Stencil? = none) -> Frame {
+// The requests that are read from a sign.
+table topic_of(cell: Cell) -> Topic? {
+  :whole(:brow) or :whole(:eye) or :half_eye => :front
+  :whole(:ear) or :half_ear                  => :ear
+  :whole(:collar) or :whole(:clothes)        => :back
+  :tuft                                      => :outline
+  else                                       => none
+}
+
+// On a day when they're judged, the signs stay in front of the light, and a streak that's in sight
+// keeps at least its last cell.
+fn light_up(edit cells: List<Cell>, light: Light) {
+  last_white = cells.find_last_where(cell => cell is :white)
+  for at, is_covered in light.stencil {
+    edit cell = cells[cell_holding(at)]
+    if is_covered and not (topic_of(cell) is some(topic) and light.judged.has(topic)) {
+      cell = :in_hand
+    }
+  }
+
+  if light.judged.has(:streak) and last_white is some(at) and not cells.has(:white) {
+    cells[at] = :white
+  }
+}
+
+pub fn draw(picture: Picture, in_hand: Light? = none) -> Frame {
   var cells = cells_of(picture)
 
   // Locks that touch run together without their colors, so a tuft needs a mark.
@@ -115,11 +142,7 @@ pub fn draw(picture: Picture, highlighted: Stencil? = none) -> Frame {
     if pixel is :hair(lock) and picture.streak == lock { whiten(edit cells, cell_holding(at)) }
   }
 
-  if highlighted is some(stencil) {
-    for at, is_covered in stencil {
-      if is_covered { cells[cell_holding(at)] = :in_hand }
-    }
-  }
+  if in_hand is some(light) { light_up(edit cells, light) }
 
   var frame = Frame.new((columns, rows))
   for at, cell in cells { frame.put(at % columns, at / columns, sign(cell), Style {}) }

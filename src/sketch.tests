@@ -1,5 +1,5 @@
 import ./hair { Hair, Haircut }
-import ./samples { even_hair, picture_of, picture_of_one, random_pictures }
+import ./samples { even_hair, light_on, picture_of, picture_of_one, random_pictures }
 import ./sight { Sight }
 
 test "the eye, the ear and the streak are drawn until hair hides them" {
@@ -53,4 +53,34 @@ test "hair that's only beside something that's judged leaves its sign alone" {
   bare = Half { feature, has_hair: false }
   beside = Half { feature: each(Feature.air, Feature.skin, Feature.scalp), has_hair: true }
   expect cell_of(bare, beside) == :whole(feature) and cell_of(beside, bare) == :whole(feature)
+}
+
+test "the light covers a sign, unless that's being judged" {
+  (lock, length, sign, its_topic) = each(
+    (Lock.fringe, 85, "u", Topic.front),
+    (:above_ear, 70, "a", :ear),
+    (:above_ear, 168, "=", :back),
+    (:top, 30, "↑", :outline),
+    (:back, 60, "▒", :streak),
+  )
+  topic = each(Topic.all)
+  picture = picture_of_one(lock, length, streak: :back)
+  unlit = draw(picture).text().count(sign)
+  lit = draw(picture, light_on(picture, lock, length, [topic])).text().count(sign)
+  if topic == its_topic {
+    expect lit == if topic == :streak { 1 } else { unlit }
+  } else {
+    expect lit < unlit
+  }
+}
+
+test "a lit lock is judged as the characters look, at every length that it can have" {
+  set_time_limit(120s)
+  lock = each(Lock.all)
+  for length in 10..=328 {
+    picture = picture_of_one(lock, length, streak: lock)
+    head = draw(picture, light_on(picture, lock, length, copy Topic.all))
+    Sight.of_characters(head).expect_to_agree_with(picture)
+    expect head.text().contains("/")
+  }
 }

@@ -6,12 +6,14 @@ import extra/tui { Frame, Style }
 import ./app { App, Move, Verdict }
 import ./booking { Booking }
 import ./hair { Day, Hair, Lock, snip_length }
+import ./light { Light }
 import ./looks
 import ./paint
 import ./picture { Picture, falling_length }
+import ./portrait
 import ./sketch
 import ./speech
-import ./strokes { Pose, Stencil }
+import ./strokes { Pose }
 
 const screen_columns = 80
 const screen_rows = 24
@@ -204,12 +206,23 @@ fn draw_keys(edit frame: Frame, rows: KeyRows) {
 
 // The lock in the barber's hand shows through any that lie on it. Out of the chair, that's only so
 // while it's lit.
-fn lock_in_hand(app: App, picture: Picture) -> Stencil? {
+fn lock_in_hand(app: App, picture: Picture) -> Light? {
   claim (result is none) == (app.day > 0 and not app.is_lit)
 
+  // The light is never anywhere that today's picture has no hair.
+  claim if result is some(light) and picture == Picture.of(app.haircut, app.day) {
+    every at in 0..portrait.pixel_count {
+      if light.stencil[at] { picture.pixels[at] is :hair(_) }
+    }
+  }
+
   if not app.is_in_chair() and not app.is_lit { return none }
-  length = app.haircut.length_on(app.day, app.selected)
-  strokes.covered_by(app.selected, length, picture.pose_of(app.selected))
+  lock = app.selected
+  Light {
+    lock,
+    stencil: strokes.covered_by(lock, app.haircut.length_on(app.day, lock), picture.pose_of(lock)),
+    judged: app.todays_booking()?.requests.map(request => request.topic) else [],
+  }
 }
 
 fn draw_head(app: App, picture: Picture, has_colors: Bool) -> Frame {

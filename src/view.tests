@@ -3,7 +3,7 @@ import random
 import extra/tui { Color }
 import ./hair { Haircut }
 import ./request { Request }
-import ./samples { colors_in, recut, step_to }
+import ./samples { colors_in, pink, recut, step_to }
 import ./sight { Sight }
 import ./portrait
 
@@ -256,7 +256,7 @@ fn lit_pixels(frame: Frame) -> List<Int> {
   lines = frame.text().lines().map(line => line.pad_end(screen_columns).char_list())
   List.filled_by(portrait.pixel_count, at => at).filter(at => {
     (column, row) = (at % portrait.width, 2 + at / portrait.width)
-    colors[row * screen_columns + column] == Color.numbered(205) or lines[row / 2][column] == '/'
+    colors[row * screen_columns + column] == Color.numbered(pink) or lines[row / 2][column] == '/'
   })
 }
 
@@ -282,7 +282,7 @@ test "picking a lock lights it and no other, and Esc puts it out" {
   expect lit_pixels(play(edit app, "4")) == shape_of(:crown, 147, :falling)
 
   var expected = colors_in(head_in(unlit))
-  for at in shape_of(:back, 97, :falling) { expected[at] = :numbered(205) }
+  for at in shape_of(:back, 97, :falling) { expected[at] = :numbered(pink) }
   expect colors_in(head_in(play(edit app, down))) == expected
 
   put_out = play(edit app, escape)
@@ -375,6 +375,36 @@ test "the days keep their pace while locks are lit and put out" {
     _ = render(edit session, edit app)
     expect app.day == at + 1 and app.is_lit == (key != "" and key != escape)
     session.advance(day_time)
+  }
+}
+
+test "the marks agree with the head whichever lock is lit, and some of that lock is always lit" {
+  set_time_limit(120s)
+  (has_colors, is_solution) = (each(true, false), each(true, false))
+  var rng = random.new(5)
+  for number in 1..=20 {
+    var app = App.new(9, number), haircut = copy app.haircut
+    for lock in Lock.all { haircut.trim_to(lock, 10 + 10 * rng.below(10)) }
+    recut(edit app, if is_solution { copy app.customer.solution } else { haircut })
+    for booking in copy app.customer.bookings {
+      step_to(edit app, booking.day)
+      picture = Picture.of(app.haircut, app.day)
+      palette = looks.palette(9, number, false, booking.occasion)
+      for lock in Lock.all {
+        app.select(lock)
+        head = draw_head(app, picture, has_colors)
+        sight = if has_colors {
+          Sight.of_colors(head, palette, picture.streak, lit: lock)
+        } else {
+          Sight.of_characters(head)
+        }
+
+        expect colors_in(head).has(:numbered(pink)) or head.text().contains("/")
+        for request in booking.requests {
+          expect app.verdict(booking, request) == :current(sight.meets(request))
+        }
+      }
+    }
   }
 }
 
@@ -476,7 +506,7 @@ test "the head out of the chair follows a plain model of the light" (presses: Pr
     if model.is_lit {
       lock = Lock.all[model.selected]
       length = model.lengths[model.selected] + daily_growth[model.selected] * model.day
-      for at in shape_of(lock, length, picture.pose_of(lock)) { expected[at] = :numbered(205) }
+      for at in shape_of(lock, length, picture.pose_of(lock)) { expected[at] = :numbered(pink) }
     }
 
     expect colors_in(head) == expected
