@@ -56,6 +56,9 @@ The proofs cover the rules and the state of a game. They stop short of the keybo
 - No customer is satisfied by no cut, by clippers all over, or by the same amount off everywhere.
 - A request has a verdict once its day has been reached. That's up to date just when the day was last seen with the present haircut, and then it comes from that haircut's picture on that day.
 - A customer is delighted just when every request has an up-to-date verdict that it's met, and the next one can be called just then. No move sends one away with a request unmet.
+- Out of the chair, picking a lock lights it until the light is put out or the customer is back in the chair. A resumed shift starts unlit.
+- Lighting a lock or putting it out changes nothing but the selection, the light and the message about a refused key, in a free game or a shift. So it leaves the haircut, the day, the marks, the tries and the tip alone, and days that are running go on.
+- Out of the chair there's a shape to light up just while a lock is lit, and it's only where that day's picture has hair. Drawing it is only tested.
 - Working out a picture and judging it never crashes or hangs.
 - A try is counted just when a haircut is out of the chair for the first time, and a hint just the first time that it's asked for that lock. The tip follows from those counts as above, and never rises.
 - In a shift, the takings are the sum of the tips paid. A tip is paid just when a delighted customer is sent off, as it then stands. The next customer then starts afresh, or after the sixth the till opens, and there's no other way past one.
@@ -67,8 +70,9 @@ The two rules about which haircuts satisfy a customer, and the one that locks do
 
 ## What's only tested
 - That the screen shows the picture that's judged, and that each request means what its words say. A second judge reads the drawn head, in color and in characters, and has to agree with the marks and with the signs by the locks' numbers. In color it finds tufts and curls by their shapes. In characters it finds curls by their shape and tufts by their `↑`, and the outline is compared with the picture's.
+- That the light has the selected lock's shape for that day, and that the head has nothing over it when no lock is lit. The second judge also has to agree with the marks with each lock lit in turn.
 - That a lock counts as past the collar just when it hangs below the collar's edge, at every length.
-- That every color of hair is at least 0.08 in Oklab from the eyebrow, eye, ear, collar, clothes and backdrop, on every occasion. Color blindness isn't tested.
+- That every color of hair, and the light's pink, is at least 0.08 in Oklab from the eyebrow, eye, ear, collar, clothes and backdrop, on every occasion. Color blindness isn't tested.
 - That a standing lock is drawn upright, a sprung one as a curl and any other lying down, for every lock at every length. Generated heads test that nothing that sticks up is buried, and which locks hold down which is tested for every pair, at every length of the long one.
 - That the keys do what the table says, and that only quitting works while the terminal is too small. Generated keys are compared with a plain model, and a script plays six customers in the built program by following the hints.
 - That the search for a customer ends, and that its occasions differ and its requests are on different topics. It checks as it runs that every occasion matters.
