@@ -44,29 +44,39 @@ FILE is saved at the start and at every change. Killing the program leaves a who
 | 1 | FILE can't be read or written, isn't a whole save, or holds what the rules forbid |
 
 ## What's proved
-The proofs cover the rules and the state of a game. They stop short of the keyboard, the screen, the disk, the shape of a single lock and what a request means. Those about a new customer suppose that the search for one ends.
+The proofs cover the rules and the state of a game. They stop short of the screen, the disk, the shape of a single lock and what a request means. They say what each move does, but that a key makes the right move, in a free game or a shift, is only tested.
 
+### Hair
 - In the chair, a snip takes 10 mm off the selected lock and no other, unless less than 10 mm would be left. Taking one back puts 10 mm on again, and no lock leaves the chair longer than it came in.
 - Nothing changes a customer's haircut outside the chair. Nor does picking a lock, asking for a hint, moving through the days or a refused call for the next customer.
 - Each lock grows by its own whole number of millimeters every day, and no customer's locks all grow alike.
 - A lock counts as falling from 50 mm, and the cowlick as sprung for just its awkward 10 mm, which it can't grow past overnight.
 - A day's picture has hair just where the locks reach with that day's lengths.
+- Working out a picture and judging it never crashes or hangs.
+
+### Customers
 - Every customer has two or three occasions with two or three requests each. They're on different days, in order, and the player can step to them all. Running on never passes one, and skipping lands on the next.
 - One haircut meets all of a customer's requests. From any point in any game, cutting to the hints and stepping to the last day wins (src/walkthrough.stet). So does any other haircut that meets the requests.
 - No customer is satisfied by no cut, by clippers all over, or by the same amount off everywhere.
-- A request has a verdict once its day has been reached. That's up to date just when the day was last seen with the present haircut, and then it comes from that haircut's picture on that day.
-- A customer is delighted just when every request has an up-to-date verdict that it's met, and the next one can be called just then. No move sends one away with a request unmet.
+- A request gets its mark once its day has been reached. The mark is up to date just when that day was last seen with the present haircut, and then it comes from that haircut's picture on that day.
+- A customer is delighted just when every request has an up-to-date ✓, and the next one can be called just then. No move sends one away with a request unmet.
+
+Customers are made up at random until one passes the game's checks. These include that one haircut meets every request, that no lazy haircut such as clippers does, and that the locks don't all grow alike. It's proved that every customer has passed those three. That such a customer always turns up is only tested.
+
+### The light
 - Out of the chair, picking a lock lights it until the light is put out or the customer is back in the chair. A resumed shift starts unlit.
 - Lighting a lock or putting it out changes nothing but the selection, the light and the message about a refused key, in a free game or a shift. So it leaves the haircut, the day, the marks, the tries and the tip alone, and days that are running go on.
-- Out of the chair there's a shape to light up just while a lock is lit, and it's only where that day's picture has hair. Drawing it is only tested.
-- Working out a picture and judging it never crashes or hangs.
+- The light's shape stays within that day's hair, and out of the chair there's none unless a lock is lit. That it's the selected lock's shape, and how it's drawn, are only tested.
+
+### Shifts
 - A try is counted just when a haircut is out of the chair for the first time, and a hint just the first time that it's asked for that lock. The tip follows from those counts as above, and never rises.
 - In a shift, the takings are the sum of the tips paid. A tip is paid just when a delighted customer is sent off, as it then stands. The next customer then starts afresh, or after the sixth the till opens, and there's no other way past one.
-- At the till, the only move starts a shift on the next seed. The best total is never lost, and only a finished shift raises it.
+- At the till, the only move starts a new shift. That it's on the next seed is only tested.
+- No move lowers the best total, and only a finished shift raises it.
 - The text of a shift's own save is never refused as damaged or forbidden. It gives back the same customer or till, haircut, day, selected lock, marks, hints, haircuts tried, tips and best total (src/coming_back.stet).
-- A free game uses no file, and a shift writes only by replacing a file whole. Resuming writes nothing if the contents or the seed are refused, and otherwise only the bytes that it read.
+- A free game uses no file, and a shift writes only by replacing a file whole. Opening a save writes nothing if its contents or its seed are refused, and otherwise only the bytes that were read. That the program stops after a refusal is only tested.
 
-The two rules about which haircuts satisfy a customer, and the one that locks don't all grow alike, are checked as each customer is made up, and the proofs show that nobody gets past those checks.
+No proof keeps one shift from being saved over another, which loses its tips and its best total. That can happen when two games share a file, or when FILE is a link into a folder that's missing at the start and comes back during play. The second is a bug, described in REVIEWS.md.
 
 ## What's only tested
 - That the screen shows the picture that's judged, and that each request means what its words say. A second judge reads the drawn head, in color and in characters, and has to agree with the marks and with the signs by the locks' numbers. In color it finds tufts and curls by their shapes. In characters it finds curls by their shape and tufts by their `↑`, and the outline is compared with the picture's.
@@ -77,4 +87,4 @@ The two rules about which haircuts satisfy a customer, and the one that locks do
 - That the keys do what the table says, and that only quitting works while the terminal is too small. Generated keys are compared with a plain model, and a script plays six customers in the built program by following the hints.
 - That the search for a customer ends, and that its occasions differ and its requests are on different topics. It checks as it runs that every occasion matters.
 - That the keys make the same moves in a shift, and that its score, help and till are right and fit the screen. That includes the rank. Generated keys are compared with a plain model of the tip.
-- That every change reaches the file, that only a missing file begins a new shift, and each refusal's message and exit code. Simulated runs are killed, lose power, meet a full or failing disk and share a file. A script works two shifts in the built program, and takes its folder away.
+- That every change reaches the file, that only a missing file begins a new shift, and each refusal's message and exit code. No test reaches the file through a link. Simulated runs are killed, lose power, meet a full or failing disk and share a file. A script works two shifts in the built program, and takes its folder away.
