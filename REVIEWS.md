@@ -29,3 +29,28 @@ These are documented or look deliberate. I saw each one happen.
 - **Quitting with unsaved play exits with 0.** Remove the save's folder, snip and quit. The loss is reported on standard error, but a script would see success.
 - **Alt+h costs 2 of the tip,** since it counts as Esc and `h`. Some terminals use that key for their Help menu.
 - **A shift's hints can be had for nothing.** A free game with the seed and customer from the top row gives the same ones.
+
+## 2027-01-08, at 1b12b26
+A second review of the same code, so the bugs above still stand. I looked where the first didn't, in the built program.
+
+- **The light.** The ticket's six cases come out as it says. With a throwaway model of the picture, I searched 150,000 heads for a buried tuft, a curl that the light hides and a light that can't be seen, and found none. Searching every length of a falling lock for a light that misleads gave the bug below.
+- **Against the build from before the light** (77db3d8). In 12 shifts, half in characters, all 900 unlit screens were the same, cell for cell. So were the saves, and each build opened the other's.
+- **Files.** Saves and folders that permissions protect, at the start and during play (as root with no capabilities); a limit on file size; a failed save followed by a signal or Ctrl-C; 50,000 tries; and files that are 2 GB, deeply nested or in UTF-16.
+- **The terminal.** Ctrl-Z during a run, and then `fg`, `bg` or `kill`; 15 settings of `TERM`, color and locale; piped and closed streams; and control keys, older mouse reports and a terminal's replies.
+
+### Bugs
+**1. In characters, the light can blame the wrong lock (minor).** It happens on the collar and the clothes, when the lit lock stops just short and another lock goes on.
+
+    NO_COLOR=1 tmp/main --seed 23
+
+Cut to 10 10 160 10 10 10 10 70 10, and step to day 30. "Hair on the collar but no lower" is ✗. Press `8`, and then `3`.
+
+- Right answer: only lock 3 is lit on the clothes, since only it reaches them. Cutting lock 3 to 10 gives ✓, and cutting lock 8 to 10 leaves ✗. The ticket and README.md offer the light as the way to see which lock is at fault, and in a shift a wrong guess costs a try. In color it's right.
+- What it did: both locks put `///` in place of the clothes' `###`, and look the same from the jaw down.
+- Likewise for "Hair off the collar", with `--seed 50 --customer 2`, cut to 130 10 10 10 10 10 10 10 120, on day 31. Pressing `9` puts a `/` in the collar, which only lock 1 touches.
+
+### For the owner to decide
+These are documented or look deliberate. I saw each one happen.
+
+- **A second `n` throws the till away.** `n` sends off the sixth customer, and at the till it starts the next shift. So a double press replaces the tips, the total and the rank before they can be read, and the save no longer has them. The best total is kept, but isn't shown again until another shift is finished.
+- **In characters, the lock at fault may not be lit on the ear,** since the ear's signs stay in front. With `--seed 1 --customer 2`, cut to 10 10 50 10 10 10 10 20 10, "The whole ear showing" is ✗ on day 7. Lock 8 is the cause, but its `/` stops a row above the ear's `a`.
