@@ -1,10 +1,13 @@
 // These tests run the real main on a simulated machine, which has a disk.
+import file_details
 import json
 import extra/tui
 import server/scenarios {
   HostProcess, becomes_true, main_host, read_file, run_command, set_disk_fault, start_command, wait,
   write_file,
 }
+import ./customer { Customer }
+import ./hair { Lock }
 import ./main
 import ./samples
 import ./shift { Shift }
@@ -40,6 +43,34 @@ fn quit(game: HostProcess) {
 }
 
 fn all_files() -> Map<Text, List<u8>> { main_host().edit_disk(disk => copy disk.files) }
+
+fn make_link(name: Path, target: Path) {
+  main_host().edit_disk(disk => with Fs, Disk, FileInfo, FileControl = edit disk {
+    file_details.make_symlink(target, name) catch e { panic("{e}") }
+  })
+}
+
+fn rename(from: Path, to: Path) {
+  main_host().edit_disk(disk => with Fs, Disk, FileInfo, FileControl = edit disk {
+    expect Fs.rename(:path(from), :path(to)) is :done
+  })
+}
+
+// The keys that delight a customer who has just come in on seed 1, with one try.
+fn winning_keys(number: Int) -> Text {
+  customer = Customer.new(1, number)
+  Lock.all.map(lock => "{Int(lock) + 1}" + " ".repeat(customer.solution.snips_of(lock))).join("")
+    + "\r\r".repeat(customer.bookings.size)
+}
+
+fn expect_refusal(arguments: Str, exit_code: Int, reason: Str) {
+  before = all_files()
+  refused = run_command(arguments)
+  expect refused.exit_code == exit_code and refused.stderr.contains(reason) and refused.stdout == ""
+  expect not refused.stderr.contains("terminal")
+  expect not run_command(arguments, has_terminal: true).stdout.contains("\x1b")
+  expect all_files() == before
+}
 
 test "a free game writes nothing" {
   on_machine(() => {
@@ -138,12 +169,7 @@ test "a refusal gives its reason, and changes and makes no file" {
       ("--shift folder", 1, `"folder": `),
       ("--shift nowhere/save", 1, `"nowhere/save": no such file or folder`),
     ] {
-      refused = run_command(arguments)
-      expect refused.exit_code == exit_code
-        and refused.stderr.contains(reason)
-        and refused.stdout == ""
-      expect not run_command(arguments, has_terminal: true).stdout.contains("\x1b")
-      expect all_files() == before
+      expect_refusal(arguments, exit_code, reason)
     }
 
     set_disk_fault(:full)
@@ -153,6 +179,31 @@ test "a refusal gives its reason, and changes and makes no file" {
         and refused.stderr.contains("\"{name}\": ")
         and all_files() == before
     }
+  })
+}
+
+test "a link to a save is refused while its folder is away, and works once that's back" {
+  set_time_limit(120s)
+  on_machine(() => {
+    main_host().edit_disk(disk => { disk.folders["stick"] = true })
+    make_link("link", "stick/save")
+    game = launch("--seed 1 --shift link")
+    for number in 1..=6 { _ = press(game, "{winning_keys(number)}n") }
+    quit(game)
+
+    rename("stick", "away")
+    expect_refusal("--shift link", 1, `"link": `)
+    rename("away", "stick")
+    till = screen(launch("--shift link"))
+    expect till.contains("Total: 120 of 120") and till.contains("Best: 120")
+    expect all_files().has("stick/save") and not all_files().has("link")
+  })
+}
+
+test "a good save's name is refused with a slash after it" {
+  on_machine(() => {
+    quit(launch("--seed 1 --shift save"))
+    expect_refusal(each("--shift save/", "--seed 2 --shift save/"), 1, `"save/": `)
   })
 }
 
