@@ -85,6 +85,35 @@ test "a new shift is refused just when its file wasn't made" {
   expect not file.is_saved and shift_on_disk() == Shift.new(1)
 }
 
+test "whatever its name leads to and whatever fails, a shift only starts if its file holds it" {
+  Fs.write_file("folder/save", sample)
+  (target, is_usable) = each(
+    ("folder/save", true),
+    ("folder/new", true),
+    ("folder", false),
+    ("nowhere/save", false),
+    ("folder/save/under", false),
+  )
+  ending = each("", "/", "/.")
+  var path = system.any_path(target + ending)
+  for link in 0..each(0..3) {
+    name = system.any_path("link{link}")
+    file_details.make_symlink(path, name)
+    path = name
+  }
+
+  before = copy Fs.files
+  failing_step = each(none, 0, 1, 2, 3, 4, 5, 6)
+  if failing_step is some(step) { Fs.failing_changes = [step] }
+  (shift, _) = (resume(path, none) else begin(path, 2)) catch _ {
+    expect Fs.files == before
+    expect not (is_usable and ending == "" and failing_step is none)
+    return
+  }
+
+  expect json.decode_saved<SavedShift>(io.read(path)) == shift.saved()
+}
+
 test "a failed save leaves the last one, and any later change is saved, even one that undoes it" {
   var (shift, file) = begin("save", 1)
   Fs.free_bytes = 0
