@@ -15,6 +15,7 @@
 9. A file that's refused is never changed, and a good save is never left half written.
 10. Lighting a lock or putting it out never changes my haircut, the day, a mark, my tries or my tip.
 11. With no lock lit, the head out of the chair is just the picture that's judged, with nothing drawn over it.
+12. A shift that can't be saved at the start doesn't start, and no file is changed.
 
 ## Other rules
 - The scissors stop at 10 mm.
@@ -36,3 +37,4 @@
 - A save is refused if its parts disagree, as when a mark comes from a haircut that doesn't count as a try. One that's edited by hand within the rules is accepted.
 - A save that failed is tried again at the next change, and on quitting. If that last one fails too, the reason goes to standard error, and the exit code is as usual.
 - A shift's file is written before the terminal is looked at, so a run with no terminal still begins the shift.
+- If a new shift's file has been made, and only the disk's last sync fails, the shift starts and says "Not saved".

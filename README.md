@@ -41,7 +41,7 @@ FILE is saved at the start and at every change. Killing the program leaves a who
 | Exit code | Why it won't start. FILE is left as it was |
 |-|-|
 | 2 | `--customer` with `--shift`, or a `--seed` other than the saved one |
-| 1 | FILE can't be read or written, isn't a whole save, or holds what the rules forbid |
+| 1 | FILE can't be read or written, as with a link into a folder that's missing. Or it isn't a whole save, or holds what the rules forbid |
 
 ## What's proved
 The proofs cover the rules and the state of a game. They stop short of the screen, the disk, the shape of a single lock and what a request means. They say what each move does, but that a key makes the right move, in a free game or a shift, is only tested.
@@ -76,7 +76,7 @@ Customers are made up at random until one passes the game's checks. These includ
 - The text of a shift's own save is never refused as damaged or forbidden. It gives back the same customer or till, haircut, day, selected lock, marks, hints, haircuts tried, tips and best total (src/coming_back.stet).
 - A free game uses no file, and a shift writes only by replacing a file whole. Opening a save writes nothing if its contents or its seed are refused, and otherwise only the bytes that were read. That the program stops after a refusal is only tested.
 
-No proof keeps one shift from being saved over another, which loses its tips and its best total. That can happen when two games share a file, or when FILE is a link into a folder that's missing at the start and comes back during play. The second is a bug, described in REVIEWS.md.
+No proof keeps one shift from being saved over another, which loses its tips and its best total. That can happen when two games share a file.
 
 ## What's only tested
 - That the screen shows the picture that's judged, and that each request means what its words say. A second judge reads the drawn head, in color and in characters, and has to agree with the marks and with the signs by the locks' numbers. In color it finds tufts and curls by their shapes. In characters it finds curls by their shape and tufts by their `↑`, and the outline is compared with the picture's.
@@ -87,4 +87,4 @@ No proof keeps one shift from being saved over another, which loses its tips and
 - That the keys do what the table says, and that only quitting works while the terminal is too small. Generated keys are compared with a plain model, and a script plays six customers in the built program by following the hints.
 - That the search for a customer ends, and that its occasions differ and its requests are on different topics. It checks as it runs that every occasion matters.
 - That the keys make the same moves in a shift, and that its score, help and till are right and fit the screen. That includes the rank. Generated keys are compared with a plain model of the tip.
-- That every change reaches the file, that only a missing file begins a new shift, and each refusal's message and exit code. No test reaches the file through a link. Simulated runs are killed, lose power, meet a full or failing disk and share a file. A script works two shifts in the built program, and takes its folder away.
+- That every change reaches the file, that only a missing file begins a new shift, and each refusal's message and exit code. That a shift only starts if FILE then holds it is tried for each kind of name, with and without links. Simulated runs are killed, lose power, meet a full or failing disk and share a file. A script works two shifts in the built program, and takes its folder away.

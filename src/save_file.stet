@@ -40,10 +40,16 @@ pub fn begin(path: Path, seed: Int) -> (Shift, SaveFile) {
   var file = SaveFile { path, latest: shift.saved(), is_saved: false }
   file.flush() catch e {
     // If only the last sync failed, the file has been made, so it's too late to refuse it.
-    if not io.exists(path) { fail e }
+    if not holds(path, json.encode(file.latest)) { fail e }
   }
 
   (shift, file)
+}
+
+// Returns whether there's a file with just these bytes. It never reads a pipe, or a huge file.
+fn holds(path: Path, contents: [u8]) -> Bool {
+  found = io.stat(path) else return false
+  found.kind is :file and found.size == contents.size and io.read(path) == contents
 }
 
 // Saves the shift if it has changed. Play goes on if that fails, and `is_saved` says so.
