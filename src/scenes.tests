@@ -3,8 +3,8 @@ import file_details
 import json
 import extra/tui
 import server/scenarios {
-  HostProcess, becomes_true, main_host, read_file, run_command, set_disk_fault, start_command, wait,
-  write_file,
+  HostProcess, becomes_true, main_host, read_file, remove_file, run_command, set_disk_fault,
+  start_command, wait, write_file,
 }
 import ./customer { Customer }
 import ./hair { Lock }
@@ -16,6 +16,7 @@ with scenarios
 
 fn on_machine(scene: fn()) { scenarios.run(main.main, autostart: false, scene) }
 
+const down = "\x1b[B"
 const right = "\x1b[C"
 
 fn screen(game: HostProcess) -> Text {
@@ -251,12 +252,53 @@ test "whatever fails as a customer is sent off, the tip is paid once" {
   })
 }
 
-test "of two games that share a file, the last to save wins, and neither sees the other" {
+const changed_notice = "Not saved: the file has changed"
+
+test "a forgotten game doesn't save over another's shift, and says why" {
   on_machine(() => {
-    games = [launch("--seed 1 --shift save"), launch("--shift save")]
-    expect press(games[0], " ").contains("150 100") and press(games[1], "2 ").contains("160  90")
-    quit(games[0])
-    expect screen(launch("--shift save")) == screen(games[1])
+    (game, forgotten) = (launch("--seed 1 --shift save"), launch("--shift save"))
+    expect not press(game, "{winning_keys(1)}n").contains("Not saved")
+    left = read_file("save")
+    stale = press(forgotten, down)
+    expect read_file("save") == left
+    expect stale.contains("forelock: falls") and stale.contains(changed_notice)
+    expect not press(game, " ").contains("Not saved")
+
+    quit(game)
+    quit(forgotten)
+    expect not game.terminal_output().contains("wasn't saved")
+    expect forgotten.terminal_output().contains(`wasn't saved: "save": the file has changed`)
+    back = screen(launch("--shift save"))
+    expect ["Jules:", "takings 20  customer 2 of 6", "mm    110 "].all(text => back.contains(text))
+  })
+}
+
+test "notes that are put in the file during play stay, and a missing file is written afresh" {
+  on_machine(() => {
+    game = launch("--seed 1 --shift save")
+    write_file("save", "my notes")
+    expect press(game, " ").contains("150 100") and read_file("save") == "my notes"
+    expect screen(game).contains(changed_notice)
+    remove_file("save")
+    expect not press(game, " ").contains("Not saved") and not screen(game).contains("changed")
+    quit(game)
+    expect screen(launch("--shift save")).contains("140 100")
+  })
+}
+
+test "opening a save doesn't count as changing it, but playing does" {
+  on_machine(() => {
+    first = launch("--seed 1 --shift save")
+    quit(launch("--shift save"))
+    expect not press(first, " ").contains("Not saved")
+    second = press(launch("--shift save"), " ")
+    expect second.contains("140 100") and not second.contains("Not saved")
+
+    // This snip makes the very save that's there, but it wasn't this game that wrote it.
+    left = read_file("save")
+    for _ in 0..2 {
+      expect press(first, " ").contains(changed_notice) and read_file("save") == left
+    }
   })
 }
 
