@@ -145,3 +145,65 @@ test "a named pipe is refused, and isn't waited for" {
   file_details.make_pipe("save", 0x180)
   expect resume("save", none) fails io.Error { reason: :not_file, .. }
 }
+
+type Player = Int where 0 <= it < 2
+type DiskStep = Int where 0 <= it < 8
+
+// All that can happen to a file that two games share.
+type Event =
+  | play(Player, snips: Bool)
+  | play_on_failing_disk(Player, snips: Bool, DiskStep)
+  | restart(Player)
+  | write_notes
+  | remove_file
+
+type Events = List<Event> where it.size <= 20
+
+// `last_seen` is what the game last read or wrote, going by the disk.
+type Game { shift: Shift, file: SaveFile, last_seen: List<u8>? }
+
+fn on_disk() -> List<u8>? { Fs.files.get("save") }
+
+fn start_game() -> Game {
+  (shift, file) = resume("save", none) else begin("save", 1)
+  Game { shift, file, last_seen: on_disk() }
+}
+
+// There are few moves, so that the two games often want to save the same thing.
+fn Game.play(edit self, snips: Bool, failing_steps: List<Int> = []) {
+  is_uncut = game_in(@shift).haircut.snips_of(:fringe) == 0
+  @shift.make(if snips or is_uncut { :snip } else { :take_back_snip })
+  if @shift.saved() == @file.latest { return }
+
+  before = on_disk()
+  Fs.failing_changes = failing_steps
+  @file.keep(@shift)
+  Fs.failing_changes = []
+
+  if before is not none and before != @last_seen {
+    expect on_disk() == before and not @file.is_saved
+    return
+  }
+
+  expect @file.is_saved or not failing_steps.is_empty()
+  if @file.is_saved or on_disk() != before {
+    expect on_disk() == json.encode(@shift.saved()).bytes
+    @last_seen = on_disk()
+  }
+}
+
+test "a game saves just when the file is missing, or is as it last read or wrote it" (
+  events: Events,
+) {
+  set_time_limit(120s)
+  var games: List<Game> = [start_game(), start_game()]
+  for event in events {
+    match event {
+      :play(player, snips) => games[player].play(snips)
+      :play_on_failing_disk(player, snips, step) => games[player].play(snips, [step])
+      :restart(player) => if on_disk() != "my notes".bytes { games[player] = start_game() }
+      :write_notes => Fs.write_file("save", "my notes")
+      :remove_file => io.remove("save")
+    }
+  }
+}
