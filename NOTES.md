@@ -16,6 +16,7 @@
 10. Lighting a lock or putting it out never changes my haircut, the day, a mark, my tries or my tip.
 11. With no lock lit, the head out of the chair is just the picture that's judged, with nothing drawn over it.
 12. A shift that can't be saved at the start doesn't start, and no file is changed.
+13. A game never writes over a shift, or anything else, that it hasn't itself read or written.
 
 ## Other rules
 - The scissors stop at 10 mm.
@@ -36,5 +37,8 @@
 - In a shift, the game's title gives way if a long seed leaves no room for it beside the tip.
 - A save is refused if its parts disagree, as when a mark comes from a haircut that doesn't count as a try. One that's edited by hand within the rules is accepted.
 - A save that failed is tried again at the next change, and on quitting. If that last one fails too, the reason goes to standard error, and the exit code is as usual.
+- Whether a file has changed goes by its bytes, so merely opening it in another game is no change. A folder or a pipe in its place is one.
+- If the file changes in the moment that a game is opening it, that game doesn't start, and exits with 1.
+- While the screen says that the file has changed, the last row of keys uses shorter words to make room.
 - A shift's file is written before the terminal is looked at, so a run with no terminal still begins the shift.
 - If a new shift's file has been made, and only the disk's last sync fails, the shift starts and says "Not saved".

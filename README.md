@@ -36,7 +36,9 @@ A tip is 20, less 2 for each lock hinted and 1 for each try after the first, and
 
 After the sixth, the till shows each tip, the total out of 120, the best total in this file, and a rank: Master barber from 100, Barber from 60, or else Apprentice. There `n` starts a shift on the next seed.
 
-FILE is saved at the start and at every change. Killing the program leaves a whole save, and perhaps a hidden temporary file beside it. If a save fails, play goes on, and the screen says "Not saved" until one succeeds. **If two games share a file, the last to save wins.**
+FILE is saved at the start and at every change. Killing the program leaves a whole save, and perhaps a hidden temporary file beside it. If a save fails, play goes on, and the screen says "Not saved" until one succeeds.
+
+A game only replaces FILE if that holds what the game last read or wrote, or is missing. Otherwise the save fails, and the screen says "Not saved: the file has changed". So of two games on one file, the first to make a move keeps it, and the other's moves aren't saved. Games on one machine take turns, even if they save at the very same moment. Other programs don't, so what one writes in the instant between a game's last look at FILE and its save can be lost.
 
 | Exit code | Why it won't start. FILE is left as it was |
 |-|-|

@@ -11,8 +11,8 @@ import ./save_file { SaveFile }
 import ./shift { Shift }
 import ./view
 
-// A file is only ever replaced whole.
-claim never uses files except [files.read, io.save]
+// Every write goes through the one function that looks at what it would replace.
+claim never uses files except [files.read, SaveFile.write]
 
 // A barber's puzzle: give one haircut that suits several coming occasions.
 data Options is cli.Cli {
@@ -72,11 +72,15 @@ fn work_a_shift(path: Path, seed: Int?, has_colors: Bool) -> u8 {
 
   var work = Work { shift, file }
   code = run_on_screen(edit work, (edit draft, edit provider) => with ui.View = edit provider {
-    view.show_shift(edit draft.shift, has_colors, draft.file.is_saved)
+    view.show_shift(edit draft.shift, has_colors, draft.file.status)
     draft.file.keep(draft.shift)
   })
 
   work.file.flush() catch e {
+    if e.reason is :changed {
+      return io.report(code, "haircut: the shift wasn't saved: {e.path}: the file has changed")
+    }
+
     return io.report(code, "haircut: the shift wasn't saved: {e}")
   }
 

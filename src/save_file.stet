@@ -1,4 +1,6 @@
-// Keeps a shift in a file. Every write replaces the whole file at once.
+// Keeps a shift in a file. Every write replaces the whole file at once, and never replaces what
+// somebody else has put there.
+import file_changes { Snapshot }
 import io
 import json
 import ./app { Flaw }
@@ -8,8 +10,14 @@ pub type SaveFile {
   path: Path,
   // What the last save wrote, or failed to.
   latest: SavedShift,
-  pub readonly is_saved: Bool,
+  // What this game last read or wrote. There's more than one only if a save failed, and there was
+  // no telling whether it had replaced the file.
+  own: List<List<u8>>,
+  pub readonly status: Status,
 }
+
+// How the last save went.
+pub type Status = saved | failed | file_changed
 
 // Why a file that could be read isn't used.
 pub type Refusal = not_a_save(json.Error) | forbidden(Flaw) | other_seed(saved: Int)
@@ -18,8 +26,11 @@ pub type Refusal = not_a_save(json.Error) | forbidden(Flaw) | other_seed(saved: 
 // no file.
 pub fn resume(path: Path, seed: Int?) -> (Shift, SaveFile)? {
   // Whether it's refused or not, the file is never given anything but the bytes that it had.
-  claim before io.save(_, written, _) { last io.read returned had and written == had }
-  claim if fails Refusal(_) { io.save never called }
+  claim before SaveFile.write(file, written) {
+    last io.read returned had and written == had and file.own == [had]
+  }
+
+  claim if fails Refusal(_) { SaveFile.write never called }
 
   // Reading a pipe or a device might never end.
   found = try io.stat(path)
@@ -30,17 +41,20 @@ pub fn resume(path: Path, seed: Int?) -> (Shift, SaveFile)? {
   shift = Shift.resume(saved) catch flaw { fail Refusal.forbidden(flaw) }
   if seed is some(wanted) and wanted != shift.seed { fail Refusal.other_seed(shift.seed) }
 
-  // This finds out now if it can't be written. A save that fails may still have replaced the file.
-  io.save(path, contents)
-  (shift, SaveFile { path, latest: saved, is_saved: true })
+  // This finds out now if it can't be written.
+  var file = SaveFile { path, latest: saved, own: [contents], status: :saved }
+  file.write(contents)
+  (shift, file)
 }
 
 pub fn begin(path: Path, seed: Int) -> (Shift, SaveFile) {
+  claim before SaveFile.write(file, _) { file.own.is_empty() }
+
   shift = Shift.new(seed)
-  var file = SaveFile { path, latest: shift.saved(), is_saved: false }
+  var file = SaveFile { path, latest: shift.saved(), own: [], status: :failed }
   file.flush() catch e {
     // If only the last sync failed, the file has been made, so it's too late to refuse it.
-    if not holds(path, json.encode(file.latest)) { fail e }
+    if not file.own.any(written => holds(path, written)) { fail e }
   }
 
   (shift, file)
@@ -52,17 +66,49 @@ fn holds(path: Path, contents: [u8]) -> Bool {
   found.kind is :file and found.size == contents.size and io.read(path) == contents
 }
 
-// Saves the shift if it has changed. Play goes on if that fails, and `is_saved` says so.
+// Saves the shift if it has changed. Play goes on if that fails, and `status` says so.
 pub fn SaveFile.keep(edit self, shift: Shift) {
   saved = shift.saved()
   if saved == @latest { return }
-  (@latest, @is_saved) = (saved, false)
-  @flush() catch _ {}
+  (@latest, @status) = (saved, :failed)
+  @flush() catch e {
+    if e.reason is :changed { @status = :file_changed }
+  }
 }
 
 // Writes the latest change, unless that has been done.
 pub fn SaveFile.flush(edit self) {
-  if @is_saved { return }
-  io.save(@path, json.encode(@latest))
-  @is_saved = true
+  if @status is :saved { return }
+  @write(json.encode(@latest))
+  @status = :saved
+}
+
+// Replaces the file if it's missing or holds this game's own bytes, and otherwise fails with
+// `changed`. Games take turns to look and replace, so that only one of two can succeed.
+fn SaveFile.write(edit self, contents: [u8]) {
+  claim never uses files except [files.read, Snapshot.replace_if_unchanged]
+  claim before Snapshot.replace_if_unchanged(expected, _, written, _) {
+    written == contents and if expected.bytes is some(had) { (old @own).has(had) }
+  }
+
+  // It never takes what it finds in the file for its own.
+  claim every bytes in @own { (old @own).has(bytes) or bytes == contents }
+  claim if succeeds { @own == [contents] }
+
+  expected = Snapshot { bytes: @own.first_where(bytes => holds(@path, bytes)) }
+  if expected.bytes is none and io.stat(@path) is not none { fail io.error(@path, :changed) }
+  expected.replace_if_unchanged(@path, contents) catch e {
+    if e.reason is :changed { fail e }
+
+    // A save that fails may still have replaced the file.
+    is_replaced = holds(@path, contents) catch _ {
+      @own.push(contents)
+      fail e
+    }
+
+    if is_replaced { @own = [contents] }
+    fail e
+  }
+
+  @own = [contents]
 }

@@ -20,7 +20,7 @@ test "a save is read, and left as it was until something changes" {
   expect game_in(shift).number == 2 and game_in(shift).tally().tip() == 18
   var file = opened
   file.keep(shift)
-  expect file.is_saved and io.read_text("save") == sample
+  expect file.status is :saved and io.read_text("save") == sample
 }
 
 test "a save on another seed is refused" {
@@ -82,7 +82,7 @@ test "a new shift is refused just when its file wasn't made" {
     return
   }
 
-  expect not file.is_saved and shift_on_disk() == Shift.new(1)
+  expect file.status is :failed and shift_on_disk() == Shift.new(1)
 }
 
 test "whatever its name leads to and whatever fails, a shift only starts if its file holds it" {
@@ -120,11 +120,40 @@ test "a failed save leaves the last one, and any later change is saved, even one
   shift.make(:snip)
   file.keep(shift)
   Fs.free_bytes = 1_000_000
-  expect not file.is_saved and shift_on_disk() == Shift.new(1)
+  expect file.status is :failed and shift_on_disk() == Shift.new(1)
 
   shift.make(each(app.Move.snip, :take_back_snip))
   file.keep(shift)
-  expect file.is_saved and shift_on_disk() == shift
+  expect file.status is :saved and shift_on_disk() == shift
+}
+
+test "a disk that fails at any call, and again soon after, isn't taken for another writer" {
+  set_time_limit(120s)
+  var (shift, file) = begin("save", 1)
+  Fs.failing_calls = [each(0..40), each(0..4)]
+  shift.make(:snip)
+  file.keep(shift)
+  Fs.failing_calls = []
+  expect file.status is not :file_changed
+
+  shift.make(:snip)
+  file.keep(shift)
+  expect file.status is :saved and shift_on_disk() == shift
+}
+
+test "a folder, a pipe or an empty file in the save's place counts as a change, and stays" {
+  var (shift, file) = begin("save", 1)
+  io.remove("save")
+  match each(0..3) {
+    0 => io.make_folders("save")
+    1 => file_details.make_pipe("save", 0x180)
+    else => Fs.write_file("save", "")
+  }
+
+  before = io.stat("save")
+  shift.make(:snip)
+  file.keep(shift)
+  expect file.status is :file_changed and io.stat("save") == before
 }
 
 test "a power cut as a tip is paid leaves it unpaid or paid once" {
@@ -138,7 +167,7 @@ test "a power cut as a tip is paid leaves it unpaid or paid once" {
   file.keep(shift)
   Disk.restart(each(0..4))
   found = shift_on_disk()
-  expect found == shift or (found == before and not file.is_saved)
+  expect found == shift or (found == before and file.status is :failed)
 }
 
 test "a named pipe is refused, and isn't waited for" {
@@ -181,12 +210,12 @@ fn Game.play(edit self, snips: Bool, failing_steps: List<Int> = []) {
   Fs.failing_changes = []
 
   if before is not none and before != @last_seen {
-    expect on_disk() == before and not @file.is_saved
+    expect on_disk() == before and @file.status is :file_changed
     return
   }
 
-  expect @file.is_saved or not failing_steps.is_empty()
-  if @file.is_saved or on_disk() != before {
+  expect @file.status is :saved or (@file.status is :failed and not failing_steps.is_empty())
+  if @file.status is :saved or on_disk() != before {
     expect on_disk() == json.encode(@shift.saved()).bytes
     @last_seen = on_disk()
   }

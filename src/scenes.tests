@@ -28,7 +28,7 @@ fn screen(game: HostProcess) -> Text {
 // Types these keys, and returns the screen once the game is idle.
 fn press(game: HostProcess, keys: Str) -> Text {
   game.type_text(keys)
-  wait(1s)
+  wait(1s + 20ms * keys.size)  // Each key may be saved, which takes the simulated disk 16 ms.
   screen(game)
 }
 
@@ -109,10 +109,10 @@ test "a game that's killed comes back with its day, haircut, hint and marks" {
   on_machine(() => {
     game = launch("--seed 1 --shift save")
     for at, snips in [13, 5, 9, 9, 4, 10, 11, 8, 9] {
-      game.type_text("{at + 1}" + " ".repeat(snips))
+      _ = press(game, "{at + 1}" + " ".repeat(snips))
     }
 
-    expect press(game, "").contains(" 30  50  50  50  50  50  50  50  50")
+    expect screen(game).contains(" 30  50  50  50  50  50  50  50  50")
     before = press(game, "{right.repeat(30)}r1 h{right.repeat(7)}")
     game.signal(:kill)
 
@@ -267,7 +267,7 @@ test "a forgotten game doesn't save over another's shift, and says why" {
     quit(game)
     quit(forgotten)
     expect not game.terminal_output().contains("wasn't saved")
-    expect forgotten.terminal_output().contains(`wasn't saved: "save": the file has changed`)
+    expect forgotten.terminal_output().contains(`wasn't saved: save: the file has changed`)
     back = screen(launch("--shift save"))
     expect ["Jules:", "takings 20  customer 2 of 6", "mm    110 "].all(text => back.contains(text))
   })
@@ -302,7 +302,7 @@ test "opening a save doesn't count as changing it, but playing does" {
   })
 }
 
-test "two games that save at the same time leave one's whole save" {
+test "of two games that save at the same time, one keeps the file and the other says so" {
   on_machine(() => {
     games = [launch("--seed 1 --shift save"), launch("--shift save")]
     simulate(only: [], () => {
@@ -312,7 +312,8 @@ test "two games that save at the same time leave one's whole save" {
       expect becomes_true(1m, () => screen(games[1]).contains("1 try"))
     })
 
-    expect games.all(game => not screen(game).contains("Not saved"))
+    wait(1s)
+    expect games.count(game => screen(game).contains(changed_notice)) == 1
     found = screen(launch("--shift save"))
     expect games.any(game => screen(game) == found)
   })

@@ -1,14 +1,21 @@
 // What a shift adds to the screen: the score, the price of a hint and the till.
 part of view
 
+import ./save_file { Status }
 import ./shift { Shift, customer_count, rank, top_total }
 import ./tips { full_tip, hint_price, least_tip, try_price }
 
-pub fn show_shift(edit shift: Shift, has_colors: Bool = true, is_saved: Bool = true) {
-  notice = if is_saved { "" } else { "Not saved" }
+table notice_of(status: Status) -> Str {
+  :saved        => ""
+  :failed       => "Not saved"
+  :file_changed => "Not saved: the file has changed"
+}
+
+pub fn show_shift(edit shift: Shift, has_colors: Bool = true, status: Status = :saved) {
+  notice = notice_of(status)
   show_if_room(notice, () => {
     show_centered(() => {
-      var frame = draw_shift(shift, has_colors)
+      var frame = draw_shift(shift, has_colors, status)
       frame.put(screen_columns - notice.size, screen_rows - 1, notice, bad)  // below the help
       frame
     })
@@ -23,19 +30,28 @@ const help_on_tips = """
   A tip is {full_tip}, less {hint_price} for each lock hinted and {try_price} for each try after the first, but at least {least_tip}. A try is a new haircut that leaves the chair.
   """
 
-const shift_key_rows: KeyRows = [
+// The last row uses fewer words when it has the longer notice beside it.
+fn shift_key_rows(status: Status) -> KeyRows {
+  (step, run) = if status is :file_changed {
+    ("day", "run")
+  } else {
+    ("step a day", "next occasion")
+  }
+
   [
-    ("↑↓ 1-9", "pick a lock"),
-    ("Space", "snip 10 mm"),
-    ("u", "take a snip back"),
-    ("h", "hint (costs {hint_price})"),
-  ],
-  [("←→", "step a day"), ("Enter", "next occasion"), ("r", "rewind"), ("?", "help"), ("q", "quit")],
-]
+    [
+      ("↑↓ 1-9", "pick a lock"),
+      ("Space", "snip 10 mm"),
+      ("u", "take a snip back"),
+      ("h", "hint (costs {hint_price})"),
+    ],
+    [("←→", step), ("Enter", run), ("r", "rewind"), ("?", "help"), ("q", "quit")],
+  ]
+}
 
 const till_key_rows: KeyRows = [[("n", "next shift"), ("?", "help"), ("q", "quit")]]
 
-fn draw_shift(shift: Shift, has_colors: Bool) -> Frame {
+fn draw_shift(shift: Shift, has_colors: Bool, status: Status) -> Frame {
   app = shift.app else return draw_till(shift)
   tally = app.tally()
   var frame = draw_game(app, has_colors)
@@ -50,7 +66,7 @@ fn draw_shift(shift: Shift, has_colors: Bool) -> Frame {
     app,
     if app.number < customer_count { "the next customer" } else { "the till" },
   )
-  draw_keys(edit frame, shift_key_rows)
+  draw_keys(edit frame, shift_key_rows(status))
   frame
 }
 

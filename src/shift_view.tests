@@ -161,8 +161,24 @@ test "every screen says so while the shift isn't saved, and hides nothing to do 
   saved = render_shift(edit session, edit shift).text()
   unsaved = session
     .render((edit provider) => with ui.View = edit provider {
-      show_shift(edit shift, is_saved: false)
+      show_shift(edit shift, status: :failed)
     })
     .text()
   expect unsaved.contains("Not saved") and unsaved.replace("Not saved", "").trim() == saved.trim()
+}
+
+test "every screen says that the file has changed, and still has all of its keys" {
+  is_at_till = each(true, false)
+  var shift = if is_at_till { closed_shift() } else { Shift.new(1) }
+  var session = ui.Session.new((80, 24))
+  session.send_keys(each("", "?"))
+  saved = render_shift(edit session, edit shift).text()
+  unsaved = session
+    .render((edit provider) => with ui.View = edit provider {
+      show_shift(edit shift, status: :file_changed)
+    })
+    .text()
+  keys = if is_at_till { "" } else { "←→ day   Enter run   r rewind   ? help   q quit" }
+  expect unsaved.lines()[..23] == saved.lines()[..23]
+  expect unsaved.lines()[23] == "{keys.pad_end(49)}Not saved: the file has changed"
 }
