@@ -40,5 +40,6 @@
 - Whether a file has changed goes by its bytes, so merely opening it in another game is no change. A folder or a pipe in its place is one.
 - If the file changes in the moment that a game is opening it, that game doesn't start, and exits with 1.
 - While the screen says that the file has changed, the last row of keys uses shorter words to make room.
+- During play, a save that has waited 5 s counts as failed, as when another game was stopped in the middle of its own. At the start and on quitting, the game waits as long as it takes.
 - A shift's file is written before the terminal is looked at, so a run with no terminal still begins the shift.
 - If a new shift's file has been made, and only the disk's last sync fails, the shift starts and says "Not saved".

@@ -3,6 +3,7 @@
 import file_changes { Snapshot }
 import io
 import json
+import tasks
 import ./app { Flaw }
 import ./shift { SavedShift, Shift }
 
@@ -66,12 +67,15 @@ fn holds(path: Path, contents: [u8]) -> Bool {
   found.kind is :file and found.size == contents.size and io.read(path) == contents
 }
 
+// How long a key waits for its save. Another game may have been stopped while it had its turn.
+const time_to_save = 5s
+
 // Saves the shift if it has changed. Play goes on if that fails, and `status` says so.
 pub fn SaveFile.keep(edit self, shift: Shift) {
   saved = shift.saved()
   if saved == @latest { return }
   (@latest, @status) = (saved, :failed)
-  @flush() catch e {
+  tasks.limit_waits(time_to_save, () => @flush()) catch e {
     if e.reason is :changed { @status = :file_changed }
   }
 }

@@ -318,3 +318,34 @@ test "of two games that save at the same time, one keeps the file and the other 
     expect games.any(game => screen(game) == found)
   })
 }
+
+test "a game that starts while another saves never puts back the older save" {
+  on_machine(() => {
+    game = launch("--seed 1 --shift save")
+    simulate(only: [], () => {
+      game.type_text(" h")
+      expect run_command("--shift save").exit_code == 1  // It has no terminal.
+      expect becomes_true(1m, () => screen(game).contains("tip 18"))
+    })
+
+    expect not press(game, "").contains("Not saved")
+    expect screen(launch("--shift save")) == screen(game)
+  })
+}
+
+test "play goes on while another game is stuck in the middle of a save" {
+  on_machine(() => {
+    game = launch("--seed 1 --shift save")
+    set_disk_fault(:slow(1m))
+    stuck = start_command("--shift save", has_terminal: true)
+    wait(1s)
+    set_disk_fault(:ok)
+
+    game.type_text(" ")
+    expect becomes_true(10s, () => screen(game).contains("150 100"))
+    expect screen(game).contains("Not saved") and not screen(game).contains("changed")
+    stuck.signal(:kill)
+    expect not press(game, " ").contains("Not saved")
+    expect screen(launch("--shift save")).contains("140 100")
+  })
+}
