@@ -147,6 +147,25 @@ test "Esc and the key after it both count, even if they arrive together" {
   })
 }
 
+test "the till stays through a double n and a restart, until s starts the next shift" {
+  set_time_limit(120s)
+  on_machine(() => {
+    game = launch("--seed 1 --shift save")
+    for number in 1..=5 { _ = press(game, "{winning_keys(number)}n") }
+    sixth = press(game, winning_keys(6))
+    expect press(game, "s") == sixth
+
+    till = press(game, "nnn")
+    expect ["Total: 120 ", "Master barber", "Best: 120"].all(words => till.contains(words))
+    quit(game)
+
+    back = launch("--shift save")
+    expect screen(back) == till
+    expect press(back, "s").contains("takings 0  customer 1 of 6, seed 2")
+      and screen(back).contains("Jules:")
+  })
+}
+
 test "a refusal gives its reason, and changes and makes no file" {
   on_machine(() => {
     quit(launch("--seed 1 --shift save"))
