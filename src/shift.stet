@@ -98,14 +98,8 @@ pub fn Shift.make(edit self, move: Move) {
     @app is some(after) and after.is_same_game_as(before)
   }
 
-  // At the till, the only move is to start the next shift, which keeps just the best total.
-  claim if old @app is none {
-    if move is :call_next {
-      identical(self, Shift.new(seed_after(old @seed), (old self).best()))
-    } else {
-      identical(self, old self)
-    }
-  }
+  // No move of a game does anything at the till, so a key that's pressed once too often is harmless.
+  claim if old @app is none { identical(self, old self) }
 
   // The best total is never lost, and only a finished shift beats it.
   claim @best() == max((old self).best(), if @app is none { @takings() } else { 0 })

@@ -124,6 +124,15 @@ test "only help, quitting and n work at the till" {
   expect work(edit shift, "n").contains("0 tries, tip 20, takings 0  customer 1 of 6, seed 2")
 }
 
+test "s is the only character that leaves the till" {
+  closed = closed_shift()
+  for byte in u8(' ')..=u8('~') {
+    var shift = copy closed
+    _ = work(edit shift, "{Char(byte)}")
+    expect (shift.saved() == closed.saved()) == (byte != 's')
+  }
+}
+
 test "no key changes a shift while the terminal is too small" {
   var shift = if each(true, false) { Shift.new(1) } else { closed_shift() }
   var session = ui.Session.new((79, 24))
