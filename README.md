@@ -20,6 +20,7 @@ The seed and the customer's number are at the top of the screen, and give the sa
 | Enter | Run on to the next occasion. Press it again to skip there |
 | r | Rewind to the chair |
 | n | Call the next customer, once this one is happy |
+| s | Start the next shift, at the till |
 | ? | Show the rules |
 | q | Quit |
 
@@ -34,7 +35,7 @@ On an occasion, the light leaves in sight what that day's requests are judged by
 
 A tip is 20, less 2 for each lock hinted and 1 for each try after the first, and never under 1. A try is a haircut that leaves the chair, even uncut or for one day. Going back to an earlier one is free, and so is snipping. The tip is paid when `n` sends off a delighted customer.
 
-After the sixth, the till shows each tip, the total out of 120, the best total in this file, and a rank: Master barber from 100, Barber from 60, or else Apprentice. There `n` starts a shift on the next seed.
+After the sixth, the till shows each tip, the total out of 120, the best total in this file, and a rank: Master barber from 100, Barber from 60, or else Apprentice. There `s` starts a shift on the next seed, and `n` does nothing.
 
 FILE is saved at the start and at every change. Killing the program leaves a whole save, and perhaps a hidden temporary file beside it. If a save fails, play goes on, and the screen says "Not saved" until one succeeds.
 
@@ -73,7 +74,7 @@ Customers are made up at random until one passes the game's checks. These includ
 ### Shifts
 - A try is counted just when a haircut is out of the chair for the first time, and a hint just the first time that it's asked for that lock. The tip follows from those counts as above, and never rises.
 - In a shift, the takings are the sum of the tips paid. A tip is paid just when a delighted customer is sent off, as it then stands. The next customer then starts afresh, or after the sixth the till opens, and there's no other way past one.
-- At the till, the only move starts a new shift. That it's on the next seed is only tested.
+- At the till, no move of a game does anything, not even calling the next customer. Starting a new shift works only there, and keeps the best total. That it's on the next seed is only tested.
 - No move lowers the best total, and only a finished shift raises it.
 - The text of a shift's own save is never refused as damaged or forbidden. It gives back the same customer or till, haircut, day, selected lock, marks, hints, haircuts tried, tips and best total (src/coming_back.stet).
 - A free game uses no file, and a shift writes only by replacing a file whole. Opening a save writes nothing if its contents or its seed are refused, and otherwise only the bytes that were read. That the program stops after a refusal is only tested.

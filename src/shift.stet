@@ -98,20 +98,29 @@ pub fn Shift.make(edit self, move: Move) {
     @app is some(after) and after.is_same_game_as(before)
   }
 
-  // No move of a game does anything at the till, so a key that's pressed once too often is harmless.
+  // No move does anything at the till, so a key that's pressed once too often is harmless.
   claim if old @app is none { identical(self, old self) }
 
   // The best total is never lost, and only a finished shift beats it.
   claim @best() == max((old self).best(), if @app is none { @takings() } else { 0 })
 
-  edit app = @app else {
-    if move is :call_next { self = Shift.new(seed_after(@seed), @best()) }
-    return
-  }
-
+  edit app = @app else return
   if not (move is :call_next and app.is_delighted()) { return app.make(move) }
   @paid.push(app.tally())
   if @paid.size < customer_count { app.call_next_customer() } else { @app = none }
+}
+
+pub fn Shift.start_next(edit self) {
+  // It only works at the till, and keeps just the best total.
+  claim if old @app is none {
+    identical(self, Shift.new(seed_after(old @seed), (old self).best()))
+  } else {
+    identical(self, old self)
+  }
+
+  claim @best() == (old self).best()
+
+  if @app is none { self = Shift.new(seed_after(@seed), @best()) }
 }
 
 // All that a shift's file keeps. The customer's number, the tips and the takings follow from it.

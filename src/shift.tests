@@ -43,7 +43,7 @@ test "the next shift is on the next seed, and keeps only the best total" {
     each((1, 0, 2, 12), (-1, 11, 0, 12), (Int.max_value(), 13, 0, 13))
   var shift = Shift.new(seed, earlier)
   for _ in 0..6 { serve(edit shift, hints: 9) }
-  shift.make(:call_next)
+  shift.start_next()
   expect shift == Shift.new(next_seed, best)
 }
 

@@ -21,7 +21,9 @@ pub fn show_shift(edit shift: Shift, has_colors: Bool = true, status: Status = :
     })
 
     on_move(shift.app?.is_running == true, move => shift.make(move))
-    offer_help(edit shift.is_showing_help, "{help}\n\n{help_on_tips}")
+    if ui.is_pressed(:char('s')) { shift.start_next() }
+    whats_next = if shift.app is none { "Then s starts the next shift." } else { "" }
+    offer_help(edit shift.is_showing_help, "{help}\n\n{help_on_tips}", whats_next)
   })
 }
 
@@ -49,7 +51,7 @@ fn shift_key_rows(status: Status) -> KeyRows {
   ]
 }
 
-const till_key_rows: KeyRows = [[("n", "next shift"), ("?", "help"), ("q", "quit")]]
+const till_key_rows: KeyRows = [[("s", "next shift"), ("?", "help"), ("q", "quit")]]
 
 fn draw_shift(shift: Shift, has_colors: Bool, status: Status) -> Frame {
   app = shift.app else return draw_till(shift)

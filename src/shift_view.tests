@@ -90,7 +90,7 @@ test "the help explains tips in a shift, and only there" {
   before = work(edit shift, "")
   screen = work(edit shift, "?")
   expect ["Give one haircut", "A tip is 20", "Esc closes this"].all(words => screen.contains(words))
-  expect work(edit shift, "hn ?") == before
+  expect work(edit shift, "hns ?") == before
   expect not screen_after("?").contains("tip")
 }
 
@@ -115,13 +115,26 @@ test "the till lists each customer, and then the total, the rank and the best" {
   }
 }
 
-test "only help, quitting and n work at the till" {
+test "only help, quitting and s work at the till" {
   var shift = closed_shift(), session = ui.Session.new((80, 24))
   before = copy shift
-  session.send_keys(" uhr2\r{up}{down}{left}{right}q")
+  session.send_keys(" uhrn2\r{up}{down}{left}{right}q")
   _ = render_shift(edit session, edit shift)
   expect shift == before and session.has_quit()
-  expect work(edit shift, "n").contains("0 tries, tip 20, takings 0  customer 1 of 6, seed 2")
+  expect work(edit shift, "s").contains("0 tries, tip 20, takings 0  customer 1 of 6, seed 2")
+}
+
+test "the till's keys and its help tell of s" {
+  var shift = closed_shift()
+  expect has_row(work(edit shift, ""), "s next shift ? help q quit")
+  expect work(edit shift, "?").contains("Esc closes this. Then s starts the next shift.")
+}
+
+test "s does nothing away from the till" {
+  keys = each("", "u", "?", "{right}4")
+  var shift = Shift.new(1), other = Shift.new(1)
+  expect work(edit shift, "{keys}s") == work(edit other, keys) and shift == other
+  expect screen_after("{keys}s") == screen_after(keys)
 }
 
 test "s is the only character that leaves the till" {
@@ -137,7 +150,7 @@ test "no key changes a shift while the terminal is too small" {
   var shift = if each(true, false) { Shift.new(1) } else { closed_shift() }
   var session = ui.Session.new((79, 24))
   before = copy shift
-  session.send_keys("n h{right}?")
+  session.send_keys("ns h{right}?")
   expect render_shift(edit session, edit shift).text().contains("Please enlarge")
     and shift == before
 }

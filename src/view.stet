@@ -84,11 +84,11 @@ const help = """
   Every customer can be satisfied. If you're stuck, h gives the selected lock's length in one haircut that works.
   """
 
-fn offer_help(edit is_open: Bool, text: Str) {
+fn offer_help(edit is_open: Bool, text: Str, whats_next: Str = "") {
   if ui.is_pressed(:char('?')) { is_open = true }
   if not is_open { return }
   ui.dialog("help", "How to play", width: :fixed(76), () => {
-    ui.text("{text}\n\nEsc closes this.")
+    ui.text("{text}\n\nEsc closes this. {whats_next}")
     if ui.is_pressed(:escape) or ui.is_pressed(:enter) or ui.is_pressed(:char('?')) {
       is_open = false
     }

@@ -104,7 +104,7 @@ fn work_two_shifts() {
 
   with_game("--shift save", is_killed: true, (terminal, edit screen) => {
     expect_first_till(terminal, edit screen)
-    terminal.add("n\x1b[Cr".bytes)  // The uncut hair is an extra try.
+    terminal.add("s\x1b[Cr".bytes)  // The uncut hair is an extra try.
     wait_for(terminal, edit screen, "1 try, tip 20, takings 0 ")
     serve_shift(terminal, edit screen, 2)
     wait_for(terminal, edit screen, "Total: 11 of 120")
