@@ -408,6 +408,36 @@ test "the marks agree with the head whichever lock is lit, and some of that lock
   }
 }
 
+fn game_on_day(seed: Int, number: Int, lengths: [Int], day: Day) -> App {
+  var app = App.new(seed, number), haircut = copy app.haircut
+  for at, length in lengths { haircut.trim_to(Lock.all[at], length) }
+  recut(edit app, haircut)
+  step_to(edit app, day)
+  app
+}
+
+// Returns the rows of the head in characters, after these keys are typed.
+fn sketch_after(edit app: App, keys: Str) -> List<Text> {
+  head_in(play(edit app, keys, has_colors: false)).text().lines().map(line => Text(line.trim()))
+}
+
+test "in characters, a lock that stops at the collar isn't lit on the clothes" {
+  var app = game_on_day(23, 1, [10, 10, 160, 10, 10, 10, 10, 70, 10], 30)
+  expect play(edit app, "").text().contains("✗  Hair on the collar but no lower")
+  expect sketch_after(edit app, "")[16] == "############███==####"
+  expect sketch_after(edit app, "8")[16] == "############█//==####"
+  expect sketch_after(edit app, "3")[16] == "############///==####"
+}
+
+test "in characters, a lock that stops just short of the collar isn't lit on it" {
+  var app = game_on_day(50, 2, [130, 10, 10, 10, 10, 10, 10, 10, 120], 31)
+  expect play(edit app, "").text().contains("✗  Hair off the collar")
+  expect sketch_after(edit app, "")[15] == "===========.=███"
+  innocent = sketch_after(edit app, "9")
+  expect innocent[15] == "===========.=███" and innocent[14].contains("/")
+  expect sketch_after(edit app, "1")[15] == "===========.=///"
+}
+
 test "Esc does nothing in the chair" {
   var app = first_game()
   before = play(edit app, each("4", "4u", "{right}4r")).runs()
