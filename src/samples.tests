@@ -37,7 +37,7 @@ pub fn random_pictures(seed: Int, count: Size) -> List<Picture> {
   List.filled_by(count, _ => Picture.of(Haircut.uncut(random_hair(edit rng)), rng.between(1, 42)))
 }
 
-fn random_hair(edit rng: Rng) -> Hair {
+pub fn random_hair(edit rng: Rng) -> Hair {
   var hair = even_hair(10)
   hair.cowlick = [Lock.forelock, :top, :crown][rng.below(3)]
   hair.streak = rng.choice([Lock.fringe, :above_ear, :back])

@@ -1,5 +1,6 @@
-import ./hair { Hair, Haircut }
-import ./samples { even_hair, light_on, picture_of, picture_of_one, random_pictures }
+import random
+import ./hair { Day, Hair, Haircut }
+import ./samples { even_hair, light_on, picture_of, picture_of_one, random_hair, random_pictures }
 import ./sight { Sight }
 
 test "the eye, the ear and the streak are drawn until hair hides them" {
@@ -82,5 +83,62 @@ test "a lit lock is judged as the characters look, at every length that it can h
     head = draw(picture, light_on(picture, lock, length, copy Topic.all))
     Sight.of_characters(head).expect_to_agree_with(picture)
     expect head.text().contains("/")
+  }
+}
+
+// What a bare head's sign stands for, and the requests that are judged by it.
+table meaning(sign: Char) -> (List<Part>, Topic)? {
+  '~'  => ([:brow], :front)
+  'o'  => ([:eye_white, :pupil], :front)
+  '@'  => ([:ear, :inner_ear], :ear)
+  '='  => ([:collar], :back)
+  '#'  => ([:clothes], :back)
+  else => none
+}
+
+fn signs_in(head: Frame) -> List<Char> {
+  head.text().lines().flat_map(line => line.pad_end(columns).char_list())
+}
+
+// Checks each spot where a bare head has a sign.
+fn expect_fair_light(hair: Hair, day: Day, lock: Lock, judged: List<Topic>) {
+  haircut = Haircut.uncut(hair)
+  picture = Picture.of(haircut, day)
+  light = light_on(picture, lock, haircut.length_on(day, lock), judged)
+  (unlit, lit) = (signs_in(draw(picture)), signs_in(draw(picture, light)))
+  for at, sign in bare_signs {
+    (parts, topic) = meaning(sign) else continue
+    upper = portrait.position(at % columns, at / columns * 2)
+    touched = [upper, upper + portrait.width].filter(pixel => light.stencil[pixel])
+    is_lit = if judged.has(topic) {
+      unlit[at] is '█' | '▀' | '▄' | '▒' and touched.any(pixel => parts.has(portrait.parts[pixel]))
+    } else {
+      not touched.is_empty()
+    }
+
+    expect lit[at] == if is_lit { '/' } else { unlit[at] }
+  }
+}
+
+const bare_signs: List<Char> = signs_in(draw(picture_of([])))
+
+test "a lock is only lit on what's judged if it touches that itself" (seed: Int) {
+  set_time_limit(120s)
+  var rng = random.new(seed)
+  for _ in 0..5 {
+    (hair, day) = (random_hair(edit rng), rng.between(1, 42))
+    judged = Topic.all.filter(topic => topic != :streak and rng.below(3) > 0)
+    for lock in Lock.all { expect_fair_light(hair, day, lock, judged) }
+  }
+}
+
+test "a falling lock is only lit on what it touches, at every length, under the longest hair" {
+  set_time_limit(120s)
+  lock = each(Lock.all)
+  var hair = Hair { ..even_hair(160), growth: [4; 9] }
+  for length in 50..=320 {
+    growth = max((length - 160).ceil_div(40), 1)
+    (hair.lengths[Int(lock)], hair.growth[Int(lock)]) = (length - 40 * growth, growth)
+    expect_fair_light(hair, 40, lock, copy Topic.all)
   }
 }
