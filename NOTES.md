@@ -1,7 +1,7 @@
 # Notes
 
 ## Open questions
-- Should a lit lock be allowed to hide what's being judged? Drawn just as in the chair, it can cover all of a white streak, a tuft, or in characters the last sliver of an eye, so that the head contradicts a mark. Rule 3 forbids that, so on an occasion the light leaves in sight what that day's requests are judged by, as README.md describes.
+None.
 
 ## Rules that must always hold
 1. Cutting never lengthens a lock, in millimeters, and no lock leaves the chair longer than it came in.
@@ -17,6 +17,8 @@
 11. With no lock lit, the head out of the chair is just the picture that's judged, with nothing drawn over it.
 12. A shift that can't be saved at the start doesn't start, and no file is changed.
 13. A game never writes over a shift, or anything else, that it hasn't itself read or written.
+14. On an occasion, the light leaves in sight what that day's requests are judged by.
+15. On an occasion, the light never shows a lock on a judged part that the lock doesn't touch.
 
 ## Other rules
 - The scissors stop at 10 mm.
@@ -24,10 +26,11 @@
 - A rewind keeps the haircut. Taking back a snip is the only way that a lock gets longer in the chair.
 - The days end at the customer's last occasion, which is at most six weeks away.
 - A request is only marked once its day has been reached. A recut puts the marks in brackets, and the customer isn't delighted until every occasion has been seen with the present haircut.
-- Any haircut that meets the requests wins. Hints all come from one such haircut, and cost nothing outside a shift.
+- Any haircut that meets the requests wins. Hints all come from one such haircut, and cost nothing in a free game, even on a shift's seed.
 - One pixel counts: a single pixel of hair on the collar is on the collar. So hair never has a color close to that of anything that's judged.
 - A lock that sticks up is drawn in front of those that lie down. On the back and the nape, it sticks out behind.
 - In the chair the selected lock always shows through the others, and each root has its number. On other days it shows through only while it's lit, and there are no numbers.
+- For the light, any request about the eyebrow or the eye makes both of them judged parts, and any about the collar makes the collar and the clothes so.
 - Putting the light out clears the message about a refused key, as picking a lock does. With nothing lit, Esc does nothing.
 - Esc and a quick second key count as two keys. A terminal sends Alt with a key the same way, so that counts as Esc and the key too.
 - The first customer always has an interview on day 7 and a wedding on day 30. From the fourth there are three occasions, and from the third every other customer has a white streak.

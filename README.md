@@ -28,7 +28,7 @@ Each lock grows by its own 1 to 4 mm a day. Under 50 mm it stands up, unless a l
 
 To see which lock is at fault on any day, pick it. It lights up as in the chair, pink or `/`, and shows through any locks that lie on it. It stays lit as the days go by, until Esc or a return to the chair. The light costs nothing in a shift, and isn't saved.
 
-On an occasion, the light leaves in sight what that day's requests are judged by. If they're about the white streak and it shows, a speck of it stays white. If they're about locks sticking up, other locks' tufts stay in front. In characters, it's the signs for those requests that stay, such as `=` or `↑`.
+On an occasion, the light leaves in sight what that day's requests are judged by. If they're about the white streak and it shows, a speck of it stays white. If they're about locks sticking up, other locks' tufts stay in front. In characters, it's the signs for those requests that stay, such as `=` or `↑`. **So a lit lock may show no `/` on a half-covered ear or eye,** even if it's the one that covers it. Where hair has taken the place of such a sign, `/` shows only if the lit lock itself is on what the sign stands for.
 
 ## Working a shift
 `--shift FILE` plays customers 1 to 6 of a seed for tips. If FILE doesn't exist, a shift begins on `--seed` or a random seed. If it does, you're back where you left off. The top row shows this customer's tries and tip, and the takings so far.
@@ -83,7 +83,7 @@ No proof keeps one shift from being saved over another, which loses its tips and
 
 ## What's only tested
 - That the screen shows the picture that's judged, and that each request means what its words say. A second judge reads the drawn head, in color and in characters, and has to agree with the marks and with the signs by the locks' numbers. In color it finds tufts and curls by their shapes. In characters it finds curls by their shape and tufts by their `↑`, and the outline is compared with the picture's.
-- That the light has the selected lock's shape for that day, and that the head has nothing over it when no lock is lit. The second judge also has to agree with the marks with each lock lit in turn.
+- That the light has the selected lock's shape for that day, and that the head has nothing over it when no lock is lit. The second judge also has to agree with the marks with each lock lit in turn. That in characters a lock is only lit on a judged part that it touches is tested on generated heads, and for each falling lock at every length to 320 mm.
 - That a lock counts as past the collar just when it hangs below the collar's edge, at every length.
 - That every color of hair, and the light's pink, is at least 0.08 in Oklab from the eyebrow, eye, ear, collar, clothes and backdrop, on every occasion. Color blindness isn't tested.
 - That a standing lock is drawn upright, a sprung one as a curl and any other lying down, for every lock at every length. Generated heads test that nothing that sticks up is buried, and which locks hold down which is tested for every pair, at every length of the long one.

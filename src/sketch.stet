@@ -61,8 +61,12 @@ table sign(cell: Cell) -> Str {
   :in_hand           => "/"
 }
 
+fn later(a: Feature, b: Feature) -> Feature {
+  if Int(a) >= Int(b) { a } else { b }
+}
+
 fn cell_of(upper: Half, lower: Half) -> Cell {
-  feature = if Int(upper.feature) >= Int(lower.feature) { upper.feature } else { lower.feature }
+  feature = later(upper.feature, lower.feature)
   if not upper.has_hair and not lower.has_hair { return :whole(feature) }
 
   // Hair that's only beside the eye, say, mustn't seem to cover it.
@@ -75,6 +79,12 @@ fn cell_of(upper: Half, lower: Half) -> Cell {
 
 // Cells are listed row by row, as pixels are.
 fn cell_holding(pixel: Int) -> Int { pixel / (2 * columns) * columns + pixel % columns }
+
+fn other_half(pixel: Int) -> Int {
+  if pixel / columns % 2 == 0 { pixel + columns } else { pixel - columns }
+}
+
+fn feature_at(pixel: Int) -> Feature { feature_of(portrait.parts[pixel]) }
 
 fn cells_of(picture: Picture) -> List<Cell> {
   var cells = List<Cell>()
@@ -89,7 +99,7 @@ fn cells_of(picture: Picture) -> List<Cell> {
 }
 
 fn half_at(picture: Picture, at: Int) -> Half {
-  Half { feature: feature_of(portrait.parts[at]), has_hair: picture.pixels[at] is :hair(_) }
+  Half { feature: feature_at(at), has_hair: picture.pixels[at] is :hair(_) }
 }
 
 // White hair that shares its cell with a feature's sign is drawn on the nearest hair instead.
@@ -112,13 +122,24 @@ table topic_of(cell: Cell) -> Topic? {
   else                                       => none
 }
 
-// On a day when they're judged, the signs stay in front of the light, and a streak that's in sight
-// keeps at least its last cell.
+fn is_judged_today(cell: Cell, light: Light) -> Bool {
+  topic_of(cell) is some(topic) and light.judged.has(topic)
+}
+
+// Returns whether a pixel shares its cell with something that's judged today, but isn't on it.
+fn is_only_beside(pixel: Int, light: Light) -> Bool {
+  feature = later(feature_at(pixel), feature_at(other_half(pixel)))
+  feature != feature_at(pixel) and is_judged_today(:whole(feature), light)
+}
+
+// On a day when they're judged, the signs stay in front of the light, and where hair has taken a
+// sign's place, the lit lock has to be on what that stood for. A streak that's in sight keeps at
+// least its last cell.
 fn light_up(edit cells: List<Cell>, light: Light) {
   last_white = cells.find_last_where(cell => cell is :white)
   for at, is_covered in light.stencil {
     edit cell = cells[cell_holding(at)]
-    if is_covered and not (topic_of(cell) is some(topic) and light.judged.has(topic)) {
+    if is_covered and not is_judged_today(cell, light) and not is_only_beside(at, light) {
       cell = :in_hand
     }
   }

@@ -116,7 +116,11 @@ fn expect_fair_light(hair: Hair, day: Day, lock: Lock, judged: List<Topic>) {
       not touched.is_empty()
     }
 
-    expect lit[at] == if is_lit { '/' } else { unlit[at] }
+    is_last_speck = judged.has(:streak)
+      and unlit[at] == '▒'
+      and lit[at] == '▒'
+      and lit.count(drawn => drawn == '▒') == 1
+    expect lit[at] == if is_lit and not is_last_speck { '/' } else { unlit[at] }
   }
 }
 
@@ -127,7 +131,7 @@ test "a lock is only lit on what's judged if it touches that itself" (seed: Int)
   var rng = random.new(seed)
   for _ in 0..5 {
     (hair, day) = (random_hair(edit rng), rng.between(1, 42))
-    judged = Topic.all.filter(topic => topic != :streak and rng.below(3) > 0)
+    judged = Topic.all.filter(_ => rng.below(3) > 0)
     for lock in Lock.all { expect_fair_light(hair, day, lock, judged) }
   }
 }
