@@ -227,6 +227,22 @@ test "a good save's name is refused with a slash after it" {
   })
 }
 
+test "a folder is called a folder, and a named pipe isn't" {
+  on_machine(() => {
+    main_host().edit_disk(disk => with Fs, Disk, FileInfo, FileControl = edit disk {
+      Fs.folders["saves"] = true
+      file_details.make_pipe("pipe", 0x180) catch e { panic("{e}") }
+    })
+
+    make_link("link", "saves")
+    for name in ["saves", "saves/", "link"] {
+      expect_refusal("--shift {name}", 1, "\"{name}\": it's a folder")
+    }
+
+    expect_refusal("--shift pipe", 1, `"pipe": it's a pipe`)
+  })
+}
+
 test "play goes on if a save fails, and the screen says so until one succeeds" {
   on_machine(() => {
     game = launch("--seed 1 --shift save")
