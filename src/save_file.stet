@@ -33,8 +33,10 @@ pub fn resume(path: Path, seed: Int?) -> (Shift, SaveFile)? {
 
   claim if fails Refusal(_) { SaveFile.write never called }
 
-  // Reading a pipe or a device might never end.
   found = try io.stat(path)
+  if found.kind is :folder { fail io.error(path, :is_folder) }
+
+  // Reading a pipe or a device might never end.
   if found.kind is not :file { fail io.error(path, :not_file) }
 
   contents = io.read(path)
