@@ -2,6 +2,7 @@
 // customers come in by following the hints on the screen. It plays a free game, and then shifts on
 // a real disk.
 import exec
+import file_details
 import io
 import net
 import tasks
@@ -137,6 +138,26 @@ fn lose_the_folder() {
   })
 }
 
+// One game reaches the file through a link.
+fn share_a_file() {
+  io.make_folders("stick")
+  file_details.make_symlink("stick/save", "link")
+  with_game("--seed 1 --shift link", (terminal, edit screen) => {
+    wait_for(terminal, edit screen, "160 100")
+    with_game("--shift stick/save", (other, edit other_screen) => {
+      wait_for(other, edit other_screen, "160 100")
+      terminal.add(" ".bytes)
+      wait_for(terminal, edit screen, "150 100")
+      other.add("2 ".bytes)
+      for text in ["160  90", "Not saved: the file has changed"] {
+        wait_for(other, edit other_screen, text)
+      }
+    })
+  })
+
+  with_game("--shift link", (terminal, edit screen) => wait_for(terminal, edit screen, "150 100"))
+}
+
 fn main() {
   with_game("", (terminal, edit screen) => {
     for number in 1..=6 {
@@ -146,4 +167,5 @@ fn main() {
 
   work_two_shifts()
   lose_the_folder()
+  share_a_file()
 }
