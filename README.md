@@ -77,9 +77,13 @@ Customers are made up at random until one passes the game's checks. These includ
 - At the till, no move of a game does anything, not even calling the next customer. Starting a new shift works only there, and keeps the best total. That it's on the next seed is only tested.
 - No move lowers the best total, and only a finished shift raises it.
 - The text of a shift's own save is never refused as damaged or forbidden. It gives back the same customer or till, haircut, day, selected lock, marks, hints, haircuts tried, tips and best total (src/coming_back.stet).
-- A free game uses no file, and a shift writes only by replacing a file whole. Opening a save writes nothing if its contents or its seed are refused, and otherwise only the bytes that were read. That the program stops after a refusal is only tested.
 
-No proof keeps one shift from being saved over another, which loses its tips and its best total. That can happen when two games share a file.
+### The file
+- A free game uses no file. A shift only writes by asking the library to replace FILE whole, provided that it's missing or holds bytes that this game has on record as its own.
+- That record is empty for a new shift, and is just the bytes that were read for a resumed one. A save adds nothing to it but what it tried to write, and a write that succeeds leaves only that.
+- Opening a save writes nothing if its contents or its seed are refused, and otherwise only the bytes that were read.
+
+It's only tested that the library keeps to that condition, that the record is right after a save that fails, and that the program stops after a refusal.
 
 ## What's only tested
 - That the screen shows the picture that's judged, and that each request means what its words say. A second judge reads the drawn head, in color and in characters, and has to agree with the marks and with the signs by the locks' numbers. In color it finds tufts and curls by their shapes. In characters it finds curls by their shape and tufts by their `↑`, and the outline is compared with the picture's.
@@ -90,4 +94,4 @@ No proof keeps one shift from being saved over another, which loses its tips and
 - That the keys do what the table says, and that only quitting works while the terminal is too small. Generated keys are compared with a plain model, and a script plays six customers in the built program by following the hints.
 - That the search for a customer ends, and that its occasions differ and its requests are on different topics. It checks as it runs that every occasion matters.
 - That the keys make the same moves in a shift, and that its score, help and till are right and fit the screen. That includes the rank. Generated keys are compared with a plain model of the tip.
-- That every change reaches the file, that only a missing file begins a new shift, and each refusal's message and exit code. That a shift only starts if FILE then holds it is tried for each kind of name, with and without links. Simulated runs are killed, lose power, meet a full or failing disk and share a file. A script works two shifts in the built program, and takes its folder away.
+- That every change reaches the file, that only a missing file begins a new shift, and each refusal's message and exit code. That a shift only starts if FILE then holds it is tried for each kind of name, with and without links. Simulated runs are killed, lose power, meet a full or failing disk and share a file. Generated mixes of two games, other writers and a failing disk test that a game saves just when FILE is its own or missing. A script works two shifts in the built program, takes its folder away, and runs two games on one file.

@@ -16,6 +16,10 @@ pub type SaveFile {
   own: List<List<u8>>,
   pub readonly status: Status,
 }
+  // A game never takes what it finds in the file for its own, only what it tried to save there.
+  claim every method except [write] {
+    every bytes in @own { (old @own).has(bytes) or bytes == json.encode(@latest).bytes }
+  }
 
 // How the last save went.
 pub type Status = saved | failed | file_changed
@@ -93,11 +97,12 @@ pub fn SaveFile.flush(edit self) {
 // `changed`. Games take turns to look and replace, so that only one of two can succeed.
 fn SaveFile.write(edit self, contents: [u8]) {
   claim never uses files except [files.read, Snapshot.replace_if_unchanged]
-  claim before Snapshot.replace_if_unchanged(expected, _, written, _) {
-    written == contents and if expected.bytes is some(had) { (old @own).has(had) }
+  claim before Snapshot.replace_if_unchanged(expected, path, written, _) {
+    path == old @path
+      and written == contents
+      and if expected.bytes is some(had) { (old @own).has(had) }
   }
 
-  // It never takes what it finds in the file for its own.
   claim every bytes in @own { (old @own).has(bytes) or bytes == contents }
   claim if succeeds { @own == [contents] }
 
