@@ -1,6 +1,7 @@
 // These tests run the real main on a simulated machine, which has a disk.
 import file_details
 import json
+import sim
 import extra/tui
 import server/scenarios {
   HostProcess, becomes_true, main_host, read_file, remove_file, run_command, set_disk_fault,
@@ -337,14 +338,32 @@ test "opening a save doesn't count as changing it, but playing does" {
   })
 }
 
+fn play_at_once(games: [HostProcess]) {
+  games[0].type_text(" h")
+  games[1].type_text("2 {right}")
+  expect becomes_true(1m, () => screen(games[0]).contains("tip 18"))
+  expect becomes_true(1m, () => screen(games[1]).contains("1 try"))
+}
+
+test "however long two games are held up as they save, just one has its play kept on quitting" {
+  on_machine(() => {
+    games = [launch("--seed 1 --shift save"), launch("--shift save")]
+    simulate(only: [], () => play_at_once(games))
+    for game in games { quit(game) }
+
+    has_lost = games.map(game => game.terminal_output().contains("save: the file has changed"))
+    expect has_lost[0] != has_lost[1]
+    expect screen(launch("--shift save"))
+      .contains(if has_lost[0] { "1 try, tip 20," } else { "0 tries, tip 18," })
+  })
+}
+
 test "of two games that save at the same time, one keeps the file and the other says so" {
   on_machine(() => {
     games = [launch("--seed 1 --shift save"), launch("--shift save")]
     simulate(only: [], () => {
-      games[0].type_text(" h")
-      games[1].type_text("2 {right}")
-      expect becomes_true(1m, () => screen(games[0]).contains("tip 18"))
-      expect becomes_true(1m, () => screen(games[1]).contains("1 try"))
+      sim.set_max_delay(100ms)  // A save that's held up for 5 s fails, as in the test above.
+      play_at_once(games)
     })
 
     wait(1s)
@@ -363,8 +382,10 @@ test "a game that starts while another saves never puts back the older save" {
       expect becomes_true(1m, () => screen(game).contains("tip 18"))
     })
 
-    expect not press(game, "").contains("Not saved")
-    expect screen(launch("--shift save")) == screen(game)
+    quit(game)
+    expect not game.terminal_output().contains("changed")
+    back = screen(launch("--shift save"))
+    expect back.contains("150 100") and back.contains("tip 18")
   })
 }
 
