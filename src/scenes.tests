@@ -19,6 +19,7 @@ fn on_machine(scene: fn()) { scenarios.run(main.main, autostart: false, scene) }
 
 const down = "\x1b[B"
 const right = "\x1b[C"
+const left = "\x1b[D"
 
 fn screen(game: HostProcess) -> Text {
   var pane = tui.Pane.new(80, 24, 0)
@@ -42,6 +43,11 @@ fn launch(arguments: Str) -> HostProcess {
 fn quit(game: HostProcess) {
   game.type_text("q")
   expect game.wait_for_exit(1s) == 0
+}
+
+// Returns the marks on the screen, from the top.
+fn marks_in(text: Str) -> Text {
+  text.words().filter(word => word.contains("✓") or word.contains("✗")).join(" ")
 }
 
 fn all_files() -> Map<Text, List<u8>> { main_host().edit_disk(disk => copy disk.files) }
@@ -120,8 +126,35 @@ test "a game that's killed comes back with its day, haircut, hint and marks" {
     after = screen(launch(each("--shift save", "--seed 1 --shift save")))
     expect after == before and after.contains("2 tries, tip 17,") and after.contains("\nDay 7 ")
     expect after.contains("fringe: held down (cut to 30)") and after.contains("mm     41 ")
-    expect after.words().filter(word => word.contains("✓") or word.contains("✗")).join(" ")
-      == "✗ ✓ (✗) (✓)"
+    expect marks_in(after) == "✗ ✓ (✗) (✓)"
+  })
+}
+
+test "a save has just these bytes" {
+  on_machine(() => {
+    game = launch("--seed 1 --shift save")
+    expect press(game, " {right}{right}r {right}3h").lines()[0].contains("2 tries, tip 17")
+    expect read_file("save")
+      == `{"seed":1,"earlier_best":0,"paid":[],"game":{`
+        + `"snips":[2,0,0,0,0,0,0,0,0],"day":1,"selected":"top","hinted":["top"],`
+        + `"tried":[[1,0,0,0,0,0,0,0,0],[2,0,0,0,0,0,0,0,0]],`
+        + `"seen":[[2,0,0,0,0,0,0,0,0],[1,0,0,0,0,0,0,0,0]]}}`
+  })
+}
+
+test "each day remembers the haircut that it was last seen with, also after coming back" {
+  on_machine(() => {
+    game = launch("--seed 1 --shift save")
+    _ = press(game, right.repeat(30))
+    expect marks_in(press(game, "r {right.repeat(7)}")) == "✗ ✗ (✓) (✓)"
+    before = press(game, "ru")
+    expect marks_in(before) == "(✗) (✗) ✓ ✓" and before.contains("2 tries, tip 19")
+    quit(game)
+
+    back = launch("--shift save")
+    expect screen(back) == before
+    again = press(back, right.repeat(7))
+    expect marks_in(again) == "✗ ✗ ✓ ✓" and again.contains("2 tries, tip 19")
   })
 }
 
@@ -294,9 +327,9 @@ test "a forgotten game doesn't save over another's shift, and says why" {
   on_machine(() => {
     (game, forgotten) = (launch("--seed 1 --shift save"), launch("--shift save"))
     expect not press(game, "{winning_keys(1)}n").contains("Not saved")
-    left = read_file("save")
+    kept = read_file("save")
     stale = press(forgotten, down)
-    expect read_file("save") == left
+    expect read_file("save") == kept
     expect stale.contains("forelock: falls") and stale.contains(changed_notice)
     expect not press(game, " ").contains("Not saved")
 
@@ -322,6 +355,67 @@ test "notes that are put in the file during play stay, and a missing file is wri
   })
 }
 
+test "the last row says how the latest save went, and not an earlier one" {
+  on_machine(() => {
+    main_host().edit_disk(disk => { disk.folders["folder"] = true })
+    game = launch("--seed 1 --shift folder/save")
+    write_file("folder/save", "my notes")
+    expect press(game, " ").lines()[23]
+      == "←→ day   Enter run   r rewind   ? help   q quit  Not saved: the file has changed"
+    rename("folder", "away")
+    expect press(game, " ").lines()[23]
+      == "←→ step a day   Enter next occasion   r rewind   ? help   q quit       Not saved"
+    main_host().edit_disk(disk => { disk.folders["folder"] = true })
+    expect not press(game, " ").contains("Not saved")
+    quit(game)
+    expect screen(launch("--shift folder/save")).contains("mm    130 ")
+  })
+}
+
+test "a small terminal says that the file has changed, and quitting saves once it's put back" {
+  on_machine(() => {
+    game = launch("--seed 1 --shift save")
+    own = read_file("save") else panic("it wasn't saved")
+    write_file("save", "my notes")
+    _ = press(game, " ")
+    game.resize(60, 20)
+    expect becomes_true(1s, () => screen(game).lines()[1] == "q quits. {changed_notice}")
+    write_file("save", own)
+    quit(game)
+    expect not game.terminal_output().contains("haircut:")
+    expect screen(launch("--shift save")).contains("mm    150 ")
+  })
+}
+
+test "keys that change nothing in a save don't try to save" {
+  on_machine(() => {
+    game = launch("--seed 1 --shift save")
+    write_file("save", "my notes")
+    for key in ["u", "n", "?", "?", left, "1"] { expect not press(game, key).contains("Not saved") }
+    quit(game)
+    expect not game.terminal_output().contains("haircut:") and read_file("save") == "my notes"
+  })
+}
+
+test "the till's help isn't saved, and the next shift leaves a changed file alone" {
+  set_time_limit(120s)
+  on_machine(() => {
+    game = launch("--seed 1 --shift save")
+    for number in 1..=6 { _ = press(game, "{winning_keys(number)}n") }
+    expect press(game, "?s").contains("Then s starts the next shift.")
+    quit(game)
+
+    back = launch("--shift save")
+    expect screen(back).contains("Total: 120 ") and not screen(back).contains("How to play")
+    write_file("save", "my notes")
+    next = press(back, "s")
+    expect ["Jules:", "customer 1 of 6, seed 2", changed_notice].all(text => next.contains(text))
+    quit(back)
+    expect back.terminal_output().contains("wasn't saved: save: the file has changed")
+    expect read_file("save") == "my notes"
+  })
+}
+
 test "opening a save doesn't count as changing it, but playing does" {
   on_machine(() => {
     first = launch("--seed 1 --shift save")
@@ -331,9 +425,9 @@ test "opening a save doesn't count as changing it, but playing does" {
     expect second.contains("140 100") and not second.contains("Not saved")
 
     // This snip makes the very save that's there, but it wasn't this game that wrote it.
-    left = read_file("save")
+    kept = read_file("save")
     for _ in 0..2 {
-      expect press(first, " ").contains(changed_notice) and read_file("save") == left
+      expect press(first, " ").contains(changed_notice) and read_file("save") == kept
     }
   })
 }

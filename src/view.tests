@@ -421,6 +421,12 @@ fn sketch_after(edit app: App, keys: Str) -> List<Text> {
   head_in(play(edit app, keys, has_colors: false)).text().lines().map(line => Text(line.trim()))
 }
 
+test "the head has its numbers and the light in the chair, and neither a day later" {
+  var app = first_game()
+  expect sketch_after(edit app, "")[4..6] == ["▄▄██4███3███2█/////", "███████████████//1///"]
+  expect sketch_after(edit app, right)[4..6] == ["▄▄████████████████▄", "████████████████████▄"]
+}
+
 test "in characters, a lock that stops at the collar isn't lit on the clothes" {
   var app = game_on_day(23, 1, [10, 10, 160, 10, 10, 10, 10, 70, 10], 30)
   expect play(edit app, "").text().contains("✗  Hair on the collar but no lower")
