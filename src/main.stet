@@ -76,8 +76,8 @@ fn work_a_shift(path: Path, seed: Int?, has_colors: Bool) -> u8 {
     draft.file.keep(draft.shift)
   })
 
-  work.file.flush() catch e {
-    if e.reason is :changed {
+  work.file.retry() catch e {
+    if work.file.status is :file_changed {
       return io.report(code, "haircut: the shift wasn't saved: {e.path}: the file has changed")
     }
 

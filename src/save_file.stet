@@ -14,7 +14,7 @@ pub type SaveFile {
   // What this game last read or wrote. There's more than one only if a save failed, and there was
   // no telling whether it had replaced the file.
   own: List<List<u8>>,
-  pub readonly status: Status,
+  pub readonly status: Status = :saved,
 }
   // A game never takes what it finds in the file for its own, only what it tried to save there.
   claim every method except [write] {
@@ -49,7 +49,7 @@ pub fn resume(path: Path, seed: Int?) -> (Shift, SaveFile)? {
   if seed is some(wanted) and wanted != shift.seed { fail Refusal.other_seed(shift.seed) }
 
   // This finds out now if it can't be written.
-  var file = SaveFile { path, latest: saved, own: [contents], status: :saved }
+  var file = SaveFile { path, latest: saved, own: [contents] }
   file.write(contents)
   (shift, file)
 }
@@ -58,8 +58,8 @@ pub fn begin(path: Path, seed: Int) -> (Shift, SaveFile) {
   claim before SaveFile.write(file, _) { file.own.is_empty() }
 
   shift = Shift.new(seed)
-  var file = SaveFile { path, latest: shift.saved(), own: [], status: :failed }
-  file.flush() catch e {
+  var file = SaveFile { path, latest: shift.saved(), own: [] }
+  file.save() catch e {
     // If only the last sync failed, the file has been made, so it's too late to refuse it.
     if not file.own.any(written => holds(path, written)) { fail e }
   }
@@ -80,16 +80,22 @@ const time_to_save = 5s
 pub fn SaveFile.keep(edit self, shift: Shift) {
   saved = shift.saved()
   if saved == @latest { return }
-  (@latest, @status) = (saved, :failed)
-  tasks.limit_waits(time_to_save, () => @flush()) catch e {
-    if e.reason is :changed { @status = :file_changed }
-  }
+  @latest = saved
+  tasks.limit_waits(time_to_save, () => @save()) catch _ {}
 }
 
-// Writes the latest change, unless that has been done.
-pub fn SaveFile.flush(edit self) {
-  if @status is :saved { return }
-  @write(json.encode(@latest))
+// Tries the last save again, if it failed.
+pub fn SaveFile.retry(edit self) {
+  if @status is not :saved { @save() }
+}
+
+// Writes `latest`, and records how that went.
+fn SaveFile.save(edit self) {
+  @write(json.encode(@latest)) catch e {
+    @status = if e.reason is :changed { :file_changed } else { :failed }
+    fail e
+  }
+
   @status = :saved
 }
 
