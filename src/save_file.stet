@@ -11,15 +11,22 @@ pub type SaveFile {
   path: Path,
   // What the last save wrote, or failed to.
   latest: SavedShift,
-  // What this game last read or wrote. There's more than one only if a save failed, and there was
-  // no telling whether it had replaced the file.
-  own: List<List<u8>>,
+  // What this game last read or wrote. It's none until a new shift's file has been made.
+  own: List<u8>?,
+  // The writes that have failed since, but may have replaced the file all the same.
+  in_doubt: List<List<u8>> = [],
   pub readonly status: Status = :saved,
 }
   // A game never takes what it finds in the file for its own, only what it tried to save there.
   claim every method except [write] {
-    every bytes in @own { (old @own).has(bytes) or bytes == json.encode(@latest).bytes }
+    every bytes: List<u8> {
+      if @may_replace(bytes) {
+        (old self).may_replace(bytes) or bytes == json.encode(@latest).bytes
+      }
+    }
   }
+
+spec fn SaveFile.may_replace(self, bytes: [u8]) -> Bool { @own == bytes or @in_doubt.has(bytes) }
 
 // How the last save went.
 pub type Status = saved | failed | file_changed
@@ -32,7 +39,7 @@ pub type Refusal = not_a_save(json.Error) | forbidden(Flaw) | other_seed(saved: 
 pub fn resume(path: Path, seed: Int?) -> (Shift, SaveFile)? {
   // Whether it's refused or not, the file is never given anything but the bytes that it had.
   claim before SaveFile.write(file, written) {
-    last io.read returned had and written == had and file.own == [had]
+    last io.read returned had and written == had and file.own == had and file.in_doubt.is_empty()
   }
 
   claim if fails Refusal(_) { SaveFile.write never called }
@@ -49,19 +56,21 @@ pub fn resume(path: Path, seed: Int?) -> (Shift, SaveFile)? {
   if seed is some(wanted) and wanted != shift.seed { fail Refusal.other_seed(shift.seed) }
 
   // This finds out now if it can't be written.
-  var file = SaveFile { path, latest: saved, own: [contents] }
+  var file = SaveFile { path, latest: saved, own: contents }
   file.write(contents)
   (shift, file)
 }
 
 pub fn begin(path: Path, seed: Int) -> (Shift, SaveFile) {
-  claim before SaveFile.write(file, _) { file.own.is_empty() }
+  claim before SaveFile.write(file, _) { file.own is none and file.in_doubt.is_empty() }
 
   shift = Shift.new(seed)
-  var file = SaveFile { path, latest: shift.saved(), own: [] }
+  var file = SaveFile { path, latest: shift.saved(), own: none }
   file.save() catch e {
+    file.settle_doubt()  // A shift can't start while it's in doubt.
+
     // If only the last sync failed, the file has been made, so it's too late to refuse it.
-    if not file.own.any(written => holds(path, written)) { fail e }
+    if file.own is none { fail e }
   }
 
   (shift, file)
@@ -106,26 +115,38 @@ fn SaveFile.write(edit self, contents: [u8]) {
   claim before Snapshot.replace_if_unchanged(expected, path, written, _) {
     path == old @path
       and written == contents
-      and if expected.bytes is some(had) { (old @own).has(had) }
+      and if expected.bytes is some(had) { (old self).may_replace(had) }
   }
 
-  claim every bytes in @own { (old @own).has(bytes) or bytes == contents }
-  claim if succeeds { @own == [contents] }
+  claim every bytes: List<u8> {
+    if @may_replace(bytes) { (old self).may_replace(bytes) or bytes == contents }
+  }
 
-  expected = Snapshot { bytes: @own.first_where(bytes => holds(@path, bytes)) }
+  claim if succeeds { @own == contents and @in_doubt.is_empty() }
+
+  expected = Snapshot { bytes: @find_own_bytes() }
   if expected.bytes is none and io.stat(@path) is not none { fail io.error(@path, :changed) }
   expected.replace_if_unchanged(@path, contents) catch e {
-    if e.reason is :changed { fail e }
-
-    // A save that fails may still have replaced the file.
-    is_replaced = holds(@path, contents) catch _ {
-      @own.push(contents)
-      fail e
+    if e.reason is not :changed {
+      @in_doubt.push(contents)
+      @settle_doubt() catch _ {}
     }
 
-    if is_replaced { @own = [contents] }
     fail e
   }
 
-  @own = [contents]
+  (@own, @in_doubt) = (contents, [])
+}
+
+// Returns what the file holds, if this game may have put it there.
+fn SaveFile.find_own_bytes(self) -> List<u8>? {
+  if @own is some(bytes) and holds(@path, bytes) { return bytes }
+  @in_doubt.first_where(bytes => holds(@path, bytes))
+}
+
+// Looks at whether the last write in doubt replaced the file. If it can't, the doubt remains.
+fn SaveFile.settle_doubt(edit self) {
+  has_replaced = holds(@path, @in_doubt.last() else return)
+  written = @in_doubt.pop()
+  if has_replaced { (@own, @in_doubt) = (written, []) }
 }

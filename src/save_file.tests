@@ -85,6 +85,19 @@ test "a new shift is refused just when its file wasn't made" {
   expect file.status is :failed and shift_on_disk() == Shift.new(1)
 }
 
+test "a new shift is refused just when its file wasn't made, even if the disk fails twice" {
+  set_time_limit(120s)
+  run_as_written()
+  Fs.failing_calls = [each(0..40), each(0..8)]
+  _ = begin("save", 1) catch _ {
+    expect not Fs.files.has("save")
+    return
+  }
+
+  Fs.failing_calls = []
+  expect shift_on_disk() == Shift.new(1)
+}
+
 test "whatever its name leads to and whatever fails, a shift only starts if its file holds it" {
   Fs.write_file("folder/save", sample)
   (target, is_usable) = each(
