@@ -20,7 +20,7 @@ const black: u8 = 16
 const pale_blue: u8 = 153  // A white eye would be lost in a white streak, or taken for one.
 const cream: u8 = 229
 const silver: u8 = 255
-const highlight: u8 = 205
+const light_color: u8 = 205
 
 pub fn Palette.of_part(self, part: Part) -> u8 {
   match part {
@@ -59,11 +59,10 @@ pub fn Palette.of_pixel(self, pixel: Pixel, streak: Lock?) -> u8 {
 fn light_up(edit colors: List<u8>, picture: Picture, light: Light) {
   last_white = colors.find_last_where(color => color == silver)
   for at, is_covered in light.stencil {
-    is_another_tuft = picture.pixels[at] is :hair(lock)
-      and lock != light.lock
-      and picture.pose_of(lock) is :standing | :sprung
+    is_another_tuft =
+      picture.pixels[at] is :hair(lock) and lock != light.lock and picture.pose_of(lock).sticks_up()
     if is_covered and not (is_another_tuft and light.judged.has(:outline)) {
-      colors[at] = highlight
+      colors[at] = light_color
     }
   }
 
@@ -72,9 +71,9 @@ fn light_up(edit colors: List<u8>, picture: Picture, light: Light) {
   }
 }
 
-pub fn draw(picture: Picture, palette: Palette, in_hand: Light? = none) -> Frame {
+pub fn draw(picture: Picture, palette: Palette, light: Light? = none) -> Frame {
   var colors = picture.pixels.map(pixel => palette.of_pixel(pixel, picture.streak))
-  if in_hand is some(light) { light_up(edit colors, picture, light) }
+  if light is some(shining) { light_up(edit colors, picture, shining) }
 
   var frame = Frame.new((columns, rows))
   for row in 0..rows {

@@ -42,7 +42,7 @@ fn cover(picture: Picture, parts: [Part]) -> Cover {
 fn is_clear(picture: Picture, parts: [Part]) -> Bool { cover(picture, parts) is :clear }
 
 fn sticking_up(picture: Picture) -> Int {
-  Lock.all.count(lock => picture.pose_of(lock) is :standing | :sprung and picture.shows(lock))
+  Lock.all.count(lock => picture.pose_of(lock).sticks_up() and picture.shows(lock))
 }
 
 fn shows_cowlick(picture: Picture) -> Bool {

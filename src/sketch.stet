@@ -47,7 +47,7 @@ type Cell =
   | hair(upper: Bool, lower: Bool)
   | white
   | tuft
-  | in_hand
+  | lit
 
 table sign(cell: Cell) -> Str {
   :whole(feature)    => feature.sign
@@ -58,7 +58,7 @@ table sign(cell: Cell) -> Str {
   :hair(false, _)    => "▄"
   :white             => "▒"
   :tuft              => "↑"
-  :in_hand           => "/"
+  :lit               => "/"
 }
 
 fn later(a: Feature, b: Feature) -> Feature {
@@ -140,7 +140,7 @@ fn light_up(edit cells: List<Cell>, light: Light) {
   for at, is_covered in light.stencil {
     edit cell = cells[cell_holding(at)]
     if is_covered and not is_judged_today(cell, light) and not is_only_beside(at, light) {
-      cell = :in_hand
+      cell = :lit
     }
   }
 
@@ -149,12 +149,12 @@ fn light_up(edit cells: List<Cell>, light: Light) {
   }
 }
 
-pub fn draw(picture: Picture, in_hand: Light? = none) -> Frame {
+pub fn draw(picture: Picture, light: Light? = none) -> Frame {
   var cells = cells_of(picture)
 
   // Locks that touch run together without their colors, so a tuft needs a mark.
   for lock in Lock.all {
-    if picture.pose_of(lock) is :standing | :sprung {
+    if picture.pose_of(lock).sticks_up() {
       cells[cell_holding(strokes.root_position(lock))] = :tuft
     }
   }
@@ -163,7 +163,7 @@ pub fn draw(picture: Picture, in_hand: Light? = none) -> Frame {
     if pixel is :hair(lock) and picture.streak == lock { whiten(edit cells, cell_holding(at)) }
   }
 
-  if in_hand is some(light) { light_up(edit cells, light) }
+  if light is some(shining) { light_up(edit cells, shining) }
 
   var frame = Frame.new((columns, rows))
   for at, cell in cells { frame.put(at % columns, at / columns, sign(cell), Style {}) }

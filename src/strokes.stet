@@ -5,6 +5,8 @@ import ./portrait { Column, Row, height, pixel_count, position, width }
 // A lock is `held_down` if it's short enough to stand, but another lies across its root.
 pub type Pose = standing | falling | held_down | sprung
 
+pub fn Pose.sticks_up(self) -> Bool { self is :standing | :sprung }
+
 // Says of each pixel whether the lock covers it.
 pub type Stencil = [Bool; pixel_count]
 

@@ -204,9 +204,8 @@ fn draw_keys(edit frame: Frame, rows: KeyRows) {
   }
 }
 
-// The lock in the barber's hand shows through any that lie on it. Out of the chair, that's only so
-// while it's lit.
-fn lock_in_hand(app: App, picture: Picture) -> Light? {
+// The light is on the selected lock: always in the chair, and out of it only once it's been lit.
+fn light_for(app: App, picture: Picture) -> Light? {
   claim (result is none) == (app.day > 0 and not app.is_lit)
 
   // The light is never anywhere that today's picture has no hair.
@@ -227,11 +226,11 @@ fn lock_in_hand(app: App, picture: Picture) -> Light? {
 
 fn draw_head(app: App, picture: Picture, has_colors: Bool) -> Frame {
   palette = looks.palette(app.seed, app.number, app.is_in_chair(), app.todays_booking()?.occasion)
-  in_hand = lock_in_hand(app, picture)
+  light = light_for(app, picture)
   var frame = if has_colors {
-    paint.draw(picture, palette, in_hand)
+    paint.draw(picture, palette, light)
   } else {
-    sketch.draw(picture, in_hand)
+    sketch.draw(picture, light)
   }
 
   if not app.is_in_chair() { return frame }
