@@ -9,17 +9,18 @@ import ./portrait { Part }
 import ./request { Topic }
 import ./strokes
 
-// A cell belongs to one of these. If it holds two, it belongs to the later.
-table Feature | sign: Str | is_judged: Bool {
-  air         | " "       | false
-  skin        | "."       | false
-  scalp       | "░"       | false
-  lips        | "-"       | false
-  collar      | "="       | true
-  clothes     | "#"       | true
-  brow        | "~"       | true
-  eye         | "o"       | true
-  ear         | "@"       | true
+// A cell belongs to one of these. If it holds two, it belongs to the later. `topic` says which
+// requests, if any, are read from its sign.
+table Feature | sign: Str | topic: Topic? {
+  air         | " "       | none
+  skin        | "."       | none
+  scalp       | "░"       | none
+  lips        | "-"       | none
+  collar      | "="       | :back
+  clothes     | "#"       | :back
+  brow        | "~"       | :front
+  eye         | "o"       | :front
+  ear         | "@"       | :ear
 }
 
 table feature_of(part: Part) -> Feature {
@@ -71,7 +72,7 @@ fn cell_of(upper: Half, lower: Half) -> Cell {
 
   // Hair that's only beside the eye, say, mustn't seem to cover it.
   is_touched = upper.hides(feature) or lower.hides(feature)
-  if feature.is_judged and not is_touched { return :whole(feature) }
+  if feature.topic is not none and not is_touched { return :whole(feature) }
   if upper.shows(:eye) or lower.shows(:eye) { return :half_eye }
   if upper.shows(:ear) or lower.shows(:ear) { return :half_ear }
   :hair(upper.has_hair, lower.has_hair)
@@ -113,35 +114,24 @@ fn whiten(edit cells: List<Cell>, at: Int) {
   cells[nearest] = :white
 }
 
-// The requests that are read from a sign.
-table topic_of(cell: Cell) -> Topic? {
-  :whole(:brow) or :whole(:eye) or :half_eye => :front
-  :whole(:ear) or :half_ear                  => :ear
-  :whole(:collar) or :whole(:clothes)        => :back
-  :tuft                                      => :outline
-  else                                       => none
-}
-
-fn is_judged_today(cell: Cell, light: Light) -> Bool {
-  topic_of(cell) is some(topic) and light.judged.has(topic)
-}
-
-// Returns whether a pixel shares its cell with something that's judged today, but isn't on it.
-fn is_only_beside(pixel: Int, light: Light) -> Bool {
+// Returns whether one of the lit lock's pixels lights up its cell. A sign that's judged today stays
+// in front, and where hair has taken its place, the pixel has to be on what the sign stood for.
+fn shows_light(cell: Cell, pixel: Int, light: Light) -> Bool {
   feature = later(feature_at(pixel), feature_at(other_half(pixel)))
-  feature != feature_at(pixel) and is_judged_today(:whole(feature), light)
+  is_judged = feature.topic is some(topic) and light.judged.has(topic)
+  match cell {
+    :tuft => not light.judged.has(:outline)
+    :whole(_) | :half_eye | :half_ear => not is_judged
+    :hair(_, _) | :white | :lit => not is_judged or feature_at(pixel) == feature
+  }
 }
 
-// On a day when they're judged, the signs stay in front of the light, and where hair has taken a
-// sign's place, the lit lock has to be on what that stood for. A streak that's in sight keeps at
-// least its last cell.
+// A streak that's in sight and judged today keeps at least its last cell.
 fn light_up(edit cells: List<Cell>, light: Light) {
   last_white = cells.find_last_where(cell => cell is :white)
   for at, is_covered in light.stencil {
     edit cell = cells[cell_holding(at)]
-    if is_covered and not is_judged_today(cell, light) and not is_only_beside(at, light) {
-      cell = :lit
-    }
+    if is_covered and shows_light(cell, at, light) { cell = :lit }
   }
 
   if light.judged.has(:streak) and last_white is some(at) and not cells.has(:white) {
