@@ -54,20 +54,22 @@ pub fn Palette.of_pixel(self, pixel: Pixel, streak: Lock?) -> u8 {
   }
 }
 
-// On a day when they're judged, other locks' tufts stay in front of the light, and a streak that's
-// in sight keeps at least its last pixel.
-fn light_up(edit colors: List<u8>, picture: Picture, light: Light) {
-  last_white = colors.find_last_where(color => color == silver)
-  for at, is_covered in light.stencil {
-    is_another_tuft =
-      picture.pixels[at] is :hair(lock) and lock != light.lock and picture.pose_of(lock).sticks_up()
-    if is_covered and not (is_another_tuft and light.judged.has(:outline)) {
-      colors[at] = light_color
-    }
-  }
+// Other locks' tufts stay in front of the light, if they're judged today.
+fn hides_light(picture: Picture, pixel: Pixel, light: Light) -> Bool {
+  pixel is :hair(lock)
+    and lock != light.lock
+    and picture.pose_of(lock).sticks_up()
+    and light.judged.has(:outline)
+}
 
-  if light.judged.has(:streak) and last_white is some(at) and not colors.has(silver) {
-    colors[at] = silver
+fn light_up(edit colors: List<u8>, picture: Picture, light: Light) {
+  var is_lit = List.filled_by(colors.size, at => {
+    light.stencil[at] and not hides_light(picture, picture.pixels[at], light)
+  })
+
+  light.spare_the_streak(edit is_lit, at => picture.is_streak(picture.pixels[at]))
+  for at in 0..colors.size {
+    if is_lit[at] { colors[at] = light_color }
   }
 }
 

@@ -143,4 +143,6 @@ fn Picture.lies_on_root(self, lock: Lock) -> Bool {
   @pixels[strokes.root_position(lock)] is :hair(other) and @pose_of(other) is :falling
 }
 
+pub fn Picture.is_streak(self, pixel: Pixel) -> Bool { pixel is :hair(lock) and @streak == lock }
+
 pub fn Picture.shows(self, lock: Lock) -> Bool { @pixels.has(:hair(lock)) }

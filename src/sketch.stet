@@ -126,16 +126,16 @@ fn shows_light(cell: Cell, pixel: Int, light: Light) -> Bool {
   }
 }
 
-// A streak that's in sight and judged today keeps at least its last cell.
 fn light_up(edit cells: List<Cell>, light: Light) {
-  last_white = cells.find_last_where(cell => cell is :white)
-  for at, is_covered in light.stencil {
-    edit cell = cells[cell_holding(at)]
-    if is_covered and shows_light(cell, at, light) { cell = :lit }
+  var is_lit = List.filled(cells.size, false)
+  for pixel, is_covered in light.stencil {
+    at = cell_holding(pixel)
+    if is_covered and shows_light(cells[at], pixel, light) { is_lit[at] = true }
   }
 
-  if light.judged.has(:streak) and last_white is some(at) and not cells.has(:white) {
-    cells[at] = :white
+  light.spare_the_streak(edit is_lit, at => cells[at] is :white)
+  for at in 0..cells.size {
+    if is_lit[at] { cells[at] = :lit }
   }
 }
 
@@ -150,7 +150,7 @@ pub fn draw(picture: Picture, light: Light? = none) -> Frame {
   }
 
   for at, pixel in picture.pixels {
-    if pixel is :hair(lock) and picture.streak == lock { whiten(edit cells, cell_holding(at)) }
+    if picture.is_streak(pixel) { whiten(edit cells, cell_holding(at)) }
   }
 
   if light is some(shining) { light_up(edit cells, shining) }
