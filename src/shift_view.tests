@@ -1,4 +1,5 @@
 import ./samples { delight, game_in, serve }
+import ./typing { down, escape, keys_for_solution, left, right, up }
 
 fn render_shift(edit session: ui.Session, edit shift: Shift, has_colors: Bool = true) -> Frame {
   session.render((edit provider) => with ui.View = edit provider {
@@ -31,7 +32,7 @@ test "the screen shows whose turn it is, the tries, the tip and the takings" {
   expect refused.contains("0 tries, tip 20, takings 0  customer 1 of 6, seed 1")
   expect refused.starts_with("A Haircut for Later ") and refused.contains("isn't happy yet")
 
-  expect work(edit shift, keys_for_solution(game_in(shift)))
+  expect work(edit shift, keys_for_solution(game_in(shift).customer))
     .contains(" 30  20  20  60  40  20  30  90  80")
   delighted = work(edit shift, right.repeat(30))
   expect delighted.contains("1 try, tip 20, takings 0 ")

@@ -6,12 +6,7 @@ import ./request { Request }
 import ./samples { colors_in, pink, recut, step_to }
 import ./sight { Sight }
 import ./portrait
-
-const up = "\x1b[A"
-const down = "\x1b[B"
-const right = "\x1b[C"
-const left = "\x1b[D"
-const escape = "\x1b"
+import ./typing { down, escape, keys_for_solution, left, right, up }
 
 fn render(edit session: ui.Session, edit app: App, has_colors: Bool = true) -> Frame {
   session.render((edit provider) => with ui.View = edit provider { show(edit app, has_colors) })
@@ -31,12 +26,6 @@ fn first_game() -> App { App.new(1, 1) }
 fn screen_after(keys: Str) -> Text {
   var app = first_game()
   play(edit app, keys).text()
-}
-
-fn keys_for_solution(app: App) -> Text {
-  Lock.all
-    .map(lock => "{Int(lock) + 1}" + " ".repeat(app.customer.solution.snips_of(lock)))
-    .join("")
 }
 
 test "Space snips the lock that a digit or an arrow picked" {
@@ -77,9 +66,9 @@ test "a small terminal asks for more room" {
 
 test "no key changes the game while the terminal is too small to show it" {
   var app = first_game(), session = ui.Session.new(each((60, 20), (79, 24), (80, 23)))
-  _ = play(edit app, each(" ", " {right}", "?", keys_for_solution(app) + right.repeat(30)))
+  _ = play(edit app, each(" ", " {right}", "?", keys_for_solution(app.customer) + right.repeat(30)))
   before = copy app
-  for key in [" ", "u", "h", "r", "n", "?", "2", "\r", "\x1b", up, down, left, right] {
+  for key in [" ", "u", "h", "r", "n", "?", "2", "\r", escape, up, down, left, right] {
     session.send_keys(key)
     expect render(edit session, edit app).text().trim() == "Please enlarge to 80x24.\nq quits."
     expect app == before
@@ -118,7 +107,7 @@ test "every customer can be delighted from the keyboard, and then the next comes
   set_time_limit(120s)
   var app = App.new(each(0..3), 1)
   for number in 1..=6 {
-    _ = play(edit app, keys_for_solution(app) + right.repeat(app.customer.last_day() - 1))
+    _ = play(edit app, keys_for_solution(app.customer) + right.repeat(app.customer.last_day() - 1))
     expect play(edit app, "n").text().contains("isn't happy yet") and app.number == number
     expect play(edit app, right).text().contains("Press n for the next customer")
     _ = play(edit app, "n")
@@ -166,7 +155,7 @@ test "h gives a length for the selected lock alone, and cuts nothing" {
 
 test "? shows all of the help, which takes the keys until it's closed" {
   expect screen_after("?").contains("Under 50 mm") and screen_after("?").contains("Esc closes this")
-  expect screen_after("? {each("?", "\r", "\x1b")}") == screen_after("")
+  expect screen_after("? {each("?", "\r", escape)}") == screen_after("")
 }
 
 fn expect_signs_to_match(sight: Sight, signs: Str) {

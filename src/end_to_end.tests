@@ -8,18 +8,14 @@ import server/scenarios {
   start_command, wait, write_file,
 }
 import ./customer { Customer }
-import ./hair { Lock }
 import ./main
 import ./samples
 import ./shift { Shift }
+import ./typing { down, escape, keys_for_solution, left, right }
 
 with scenarios
 
 fn on_machine(scene: fn()) { scenarios.run(main.main, autostart: false, scene) }
-
-const down = "\x1b[B"
-const right = "\x1b[C"
-const left = "\x1b[D"
 
 fn screen(game: HostProcess) -> Text {
   var pane = tui.Pane.new(80, 24, 0)
@@ -64,11 +60,15 @@ fn rename(from: Path, to: Path) {
   })
 }
 
-// The keys that delight a customer who has just come in on seed 1, with one try.
-fn winning_keys(number: Int) -> Text {
+// Delights a customer who has just come in on seed 1, with one try, and returns the screen.
+fn delight(game: HostProcess, number: Int) -> Text {
   customer = Customer.new(1, number)
-  Lock.all.map(lock => "{Int(lock) + 1}" + " ".repeat(customer.solution.snips_of(lock))).join("")
-    + "\r\r".repeat(customer.bookings.size)
+  press(game, keys_for_solution(customer) + "\r\r".repeat(customer.bookings.size))
+}
+
+fn serve(game: HostProcess, number: Int) {
+  _ = delight(game, number)
+  _ = press(game, "n")
 }
 
 fn expect_refusal(arguments: Str, exit_code: Int, reason: Str) {
@@ -162,7 +162,7 @@ test "the light costs nothing, and a shift comes back without it" {
   on_machine(() => {
     game = launch("--seed 1 --shift save")
     _ = press(game, "{right.repeat(7)}5")
-    unlit = press(game, "\x1b")
+    unlit = press(game, escape)
     lit = press(game, "4")
     expect not unlit.contains("/") and lit.contains("/") and lit.contains("1 try, tip 20,")
     quit(game)
@@ -176,8 +176,8 @@ test "the light costs nothing, and a shift comes back without it" {
 test "Esc and the key after it both count, even if they arrive together" {
   on_machine(() => {
     game = launch("--seed 1 --shift save")
-    expect press(game, "{right}5\x1b4").contains("crown: falls") and screen(game).contains("/")
-    expect press(game, "\x1b{right}").contains("\nDay 2 ") and not screen(game).contains("/")
+    expect press(game, "{right}5{escape}4").contains("crown: falls") and screen(game).contains("/")
+    expect press(game, "{escape}{right}").contains("\nDay 2 ") and not screen(game).contains("/")
   })
 }
 
@@ -185,8 +185,8 @@ test "the till stays through a double n and a restart, until s starts the next s
   set_time_limit(120s)
   on_machine(() => {
     game = launch("--seed 1 --shift save")
-    for number in 1..=5 { _ = press(game, "{winning_keys(number)}n") }
-    sixth = press(game, winning_keys(6))
+    for number in 1..=5 { serve(game, number) }
+    sixth = delight(game, 6)
     expect press(game, "s") == sixth
 
     till = press(game, "nnn")
@@ -242,7 +242,7 @@ test "a link to a save is refused while its folder is away, and works once that'
     main_host().edit_disk(disk => { disk.folders["stick"] = true })
     make_link("link", "stick/save")
     game = launch("--seed 1 --shift link")
-    for number in 1..=6 { _ = press(game, "{winning_keys(number)}n") }
+    for number in 1..=6 { serve(game, number) }
     quit(game)
 
     rename("stick", "away")
@@ -326,7 +326,8 @@ const changed_notice = "Not saved: the file has changed"
 test "a forgotten game doesn't save over another's shift, and says why" {
   on_machine(() => {
     (game, forgotten) = (launch("--seed 1 --shift save"), launch("--shift save"))
-    expect not press(game, "{winning_keys(1)}n").contains("Not saved")
+    serve(game, 1)
+    expect not screen(game).contains("Not saved")
     kept = read_file("save")
     stale = press(forgotten, down)
     expect read_file("save") == kept
@@ -401,7 +402,7 @@ test "the till's help isn't saved, and the next shift leaves a changed file alon
   set_time_limit(120s)
   on_machine(() => {
     game = launch("--seed 1 --shift save")
-    for number in 1..=6 { _ = press(game, "{winning_keys(number)}n") }
+    for number in 1..=6 { serve(game, number) }
     expect press(game, "?s").contains("Then s starts the next shift.")
     quit(game)
 
