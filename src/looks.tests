@@ -1,6 +1,7 @@
+import ./frames { pink }
 import ./hair { Lock }
 import ./portrait { Part }
-import ./samples { pink, stands_out }
+import ./samples { stands_out }
 
 expect name(Int.min_value(), 1) != name(Int.min_value(), 2)
 

@@ -1,9 +1,8 @@
 import extra/tui { Color }
+import ./frames { colors_in, pink }
 import ./hair { Day, Hair, Haircut, Lock }
 import ./looks
-import ./samples {
-  colors_in, even_hair, light_on, picture_of, picture_of_one, pink, random_pictures, stands_out,
-}
+import ./samples { even_hair, light_on, picture_of, picture_of_one, random_pictures, stands_out }
 import ./sight { Sight }
 import ./request
 

@@ -1,7 +1,6 @@
 // Helpers that several modules' tests share.
 import colors as srgb
 import random { Rng }
-import extra/tui { Color, Frame, Style }
 import ./app { App }
 import ./hair { ChairLength, Day, Hair, Haircut, Length, Lock }
 import ./light { Light }
@@ -50,22 +49,6 @@ pub fn light_on(picture: Picture, lock: Lock, length: Length, take judged: List<
   Light { lock, stencil: strokes.covered_by(lock, length, picture.pose_of(lock)), judged }
 }
 
-// The color of a lock that's lit.
-pub const pink: u8 = 205
-
-// Reads a frame back into colors, row by row.
-pub fn colors_in(frame: Frame) -> List<Color> {
-  var colors = List<Color>()
-  for runs in frame.runs() {
-    var styles = runs.flat_map(run => List.filled(run.text.char_count(), run.style))
-    styles.grow_to(frame.columns, Style {})  // The runs leave out blanks at the end.
-    colors.append(styles.map(style => style.color))
-    colors.append(styles.map(style => style.background))
-  }
-
-  colors
-}
-
 // Returns the color that a terminal shows for a number from 16 up.
 fn shown_for(number: u8) -> srgb.Color {
   if number >= 232 {
@@ -96,6 +79,15 @@ pub fn recut(edit app: App, wanted: Haircut) {
 
 pub fn step_to(edit app: App, day: Day) {
   while app.day < day { app.step_forward() }
+}
+
+// Returns a game in which the locks were cut to these lengths, and have grown until `day`.
+pub fn game_on_day(seed: Int, number: Int, lengths: [Int], day: Day) -> App {
+  var app = App.new(seed, number), haircut = copy app.haircut
+  for at, length in lengths { haircut.trim_to(Lock.all[at], length) }
+  recut(edit app, haircut)
+  step_to(edit app, day)
+  app
 }
 
 pub fn game_in(shift: Shift) -> App { shift.app else panic("the shift is over") }

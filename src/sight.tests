@@ -1,12 +1,12 @@
 // A second judge, written from the requests' wording. It goes by the drawing of a head, and not
 // by the picture or the table of locks.
 import extra/tui { Color, Frame }
+import ./frames { characters_in, colors_in, pink }
 import ./hair { Lock }
 import ./paint { Palette }
 import ./picture { Picture }
 import ./portrait { Column, Part, Row }
 import ./request { Request }
-import ./samples { colors_in, pink }
 import ./strokes
 
 type Cover = clear | partial | hidden
@@ -115,9 +115,7 @@ pub fn Sight.of_colors(
 // Reads a head in characters that begins on the frame's row `top`, by comparing the number of each
 // sign with a bare head's.
 pub fn Sight.of_characters(frame: Frame, top: Int = 0) -> Sight {
-  rows = frame.text()
-    .lines()[top..top + paint.rows]
-    .map(line => copy line.pad_end(paint.columns).char_list()[..paint.columns])
+  rows = characters_in(frame)[top..top + paint.rows].map(row => copy row[..paint.columns])
   head = rows.flat_map(row => row.map(sign => "{sign}")).join("")
   Sight {
     upright: Lock.all.filter(lock => sign_at(rows, strokes.root(lock)) == '↑'),

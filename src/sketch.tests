@@ -1,4 +1,5 @@
 import random
+import ./frames { characters_in }
 import ./hair { Day, Hair, Haircut }
 import ./samples { even_hair, light_on, picture_of, picture_of_one, random_hair, random_pictures }
 import ./sight { Sight }
@@ -40,7 +41,7 @@ test "an eye and an ear go by halves" {
 
 test "away from the signs, the blocks have the hair's exact outline" (seed: Int) {
   picture = random_pictures(seed, 1)[0]
-  lines = draw(picture).text().lines().map(line => line.pad_end(columns).char_list())
+  lines = characters_in(draw(picture))
   for at, pixel in picture.pixels {
     (column, row) = (at % portrait.width, at / portrait.width)
     drawn = lines[row / 2][column]
@@ -96,9 +97,8 @@ table meaning(sign: Char) -> (List<Part>, Topic)? {
   else => none
 }
 
-fn signs_in(head: Frame) -> List<Char> {
-  head.text().lines().flat_map(line => line.pad_end(columns).char_list())
-}
+// Cells are listed row by row.
+fn signs_in(head: Frame) -> List<Char> { characters_in(head).flat_map(row => row) }
 
 // Checks each spot where a bare head has a sign.
 fn expect_fair_light(hair: Hair, day: Day, lock: Lock, judged: List<Topic>) {

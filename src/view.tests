@@ -1,9 +1,10 @@
 // A Session runs the view with no terminal.
 import random
 import extra/tui { Color }
+import ./frames { characters_in, colors_in, pink }
 import ./hair { Haircut }
 import ./request { Request }
-import ./samples { colors_in, pink, recut, step_to }
+import ./samples { game_on_day, recut, step_to }
 import ./sight { Sight }
 import ./portrait
 import ./typing { down, escape, keys_for_solution, left, right, up }
@@ -177,7 +178,8 @@ fn check_marks(edit app: App, has_colors: Bool) -> Sight {
     Sight.of_characters(frame, top: 1)
   }
 
-  lines = frame.text().lines().map(line => Text(line))
+  screen = frame.text()
+  lines = screen.lines()
   expect_signs_to_match(sight, lines[locks_top])
   top = lines.find_where(line => line.contains(heading(booking))) else panic("no heading")
   for at, request in booking.requests {
@@ -196,10 +198,7 @@ test "the last sliver of an ear is drawn in characters" {
 }
 
 test "the last sliver of an eye is drawn in characters" {
-  var app = App.new(87, 2), haircut = copy app.haircut
-  for at, length in [80, 100, 10, 100, 50, 50, 10, 40, 30] { haircut.trim_to(Lock.all[at], length) }
-  recut(edit app, haircut)
-  step_to(edit app, 3)
+  var app = game_on_day(87, 2, [80, 100, 10, 100, 50, 50, 10, 40, 30], 3)
   expect not check_marks(edit app, has_colors: false).meets(:eye_hidden)
 }
 
@@ -242,7 +241,7 @@ test "no keys break the game, or change the hair outside the chair" (choices: Li
 // Returns the pixels of the head that are pink, or that are in a cell with a `/`.
 fn lit_pixels(frame: Frame) -> List<Int> {
   colors = colors_in(frame)
-  lines = frame.text().lines().map(line => line.pad_end(screen_columns).char_list())
+  lines = characters_in(frame)
   List.filled_by(portrait.pixel_count, at => at).filter(at => {
     (column, row) = (at % portrait.width, 2 + at / portrait.width)
     colors[row * screen_columns + column] == Color.numbered(pink) or lines[row / 2][column] == '/'
@@ -298,20 +297,11 @@ test "a lit lock has the shape that it would have in the chair, with no numbers 
   expect not head_in(frame).text().bytes.any(byte => byte.is_digit())
 }
 
-// The first game in the chair, with the fringe at 20 mm and the rest at 50.
-fn cropped_game() -> App {
-  var app = first_game(), haircut = copy app.haircut
-  for lock in Lock.all {
-    haircut.trim_to(lock, if lock == :fringe { 20 } else { 50 })
-  }
-
-  recut(edit app, haircut)
-  app
-}
+// For the first customer, this leaves the fringe under the forelock.
+const crop: List<Int> = [20, 50, 50, 50, 50, 50, 50, 50, 50]
 
 test "the light shows which lock is on the collar, and a lock that's under another" {
-  var app = cropped_game()
-  step_to(edit app, 7)
+  var app = game_on_day(1, 1, crop, 7)
   picture = Picture.of(app.haircut, 7)
   for (key, is_on_collar) in [("", false), ("7", false), ("6", true), ("1", false)] {
     frame = play(edit app, key)
@@ -327,7 +317,7 @@ test "the light shows which lock is on the collar, and a lock that's under anoth
 
 test "a lock stays lit as the days are stepped, and lies as it does each day" {
   has_colors = each(true, false)
-  var app = cropped_game()
+  var app = game_on_day(1, 1, crop, 0)
   for (keys, length, pose) in [
     ("{right}{right}2", 58, Pose.falling),
     ("{right}", 62, :sprung),
@@ -395,14 +385,6 @@ test "the marks agree with the head whichever lock is lit, and some of that lock
       }
     }
   }
-}
-
-fn game_on_day(seed: Int, number: Int, lengths: [Int], day: Day) -> App {
-  var app = App.new(seed, number), haircut = copy app.haircut
-  for at, length in lengths { haircut.trim_to(Lock.all[at], length) }
-  recut(edit app, haircut)
-  step_to(edit app, day)
-  app
 }
 
 // Returns the rows of the head in characters, after these keys are typed.
