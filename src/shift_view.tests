@@ -1,19 +1,6 @@
 import ./samples { delight, game_in, serve }
 import ./typing { down, escape, keys_for_solution, left, right, up }
 
-fn render_shift(edit session: ui.Session, edit shift: Shift, has_colors: Bool = true) -> Frame {
-  session.render((edit provider) => with ui.View = edit provider {
-    show_shift(edit shift, has_colors)
-  })
-}
-
-// Types these keys, and returns the text on the screen.
-fn work(edit shift: Shift, keys: Str, has_colors: Bool = true) -> Text {
-  var session = ui.Session.new((80, 24))
-  session.send_keys(keys, uses_alt: false)
-  render_shift(edit session, edit shift, has_colors).text()
-}
-
 fn closed_shift() -> Shift {
   var shift = Shift.new(1)
   for number in 1..=6 { serve(edit shift, hints: number, tries: 7 - number) }
@@ -27,27 +14,28 @@ fn has_row(screen: Str, words: Str) -> Bool {
 test "the screen shows whose turn it is, the tries, the tip and the takings" {
   (last_keys, takings) = each(("n", 20), ("hn", 18))
   var shift = Shift.new(1)
-  expect work(edit shift, "").contains("Priya:")
-  refused = work(edit shift, "n")
+  expect play(edit shift, "").text().contains("Priya:")
+  refused = play(edit shift, "n").text()
   expect refused.contains("0 tries, tip 20, takings 0  customer 1 of 6, seed 1")
   expect refused.starts_with("A Haircut for Later ") and refused.contains("isn't happy yet")
 
-  expect work(edit shift, keys_for_solution(game_in(shift).customer))
+  expect play(edit shift, keys_for_solution(game_in(shift).customer))
+    .text()
     .contains(" 30  20  20  60  40  20  30  90  80")
-  delighted = work(edit shift, right.repeat(30))
+  delighted = play(edit shift, right.repeat(30)).text()
   expect delighted.contains("1 try, tip 20, takings 0 ")
     and delighted.contains("Press n for the next customer.")
 
-  next = work(edit shift, last_keys)
+  next = play(edit shift, last_keys).text()
   expect next.contains("0 tries, tip 20, takings {takings}  customer 2 of 6")
     and next.contains("Jules:")
 }
 
 test "the tip stops at 1" {
   var shift = Shift.new(1)
-  expect work(edit shift, "1h2h3h4h5h6h7h8h9h").contains("0 tries, tip 2,")
+  expect play(edit shift, "1h2h3h4h5h6h7h8h9h").text().contains("0 tries, tip 2,")
   for score in ["1 try, tip 2,", "2 tries, tip 1,", "3 tries, tip 1,"] {
-    expect work(edit shift, "r {right}").contains(score)
+    expect play(edit shift, "r {right}").text().contains(score)
   }
 }
 
@@ -55,7 +43,8 @@ test "a shift's screen is a free game's, but for the title and the keys" {
   has_colors = each(true, false)
   var shift = Shift.new(1), app = first_game()
   for keys in ["", "u", "3h  ", right.repeat(7), "4", escape, "r "] {
-    (in_shift, free) = (work(edit shift, keys, has_colors), play(edit app, keys, has_colors).text())
+    (in_shift, free) =
+      (play(edit shift, keys, has_colors).text(), play(edit app, keys, has_colors).text())
     expect in_shift.lines()[1..keys_top] == free.lines()[1..keys_top]
     expect in_shift.lines()[keys_top].ends_with("h hint (costs 2)")
     expect in_shift.lines()[keys_top + 1].ends_with("? help   q quit")
@@ -68,7 +57,7 @@ test "the longest score fits beside any seed" {
   var shift = Shift.new(seed)
   for _ in 0..5 { serve(edit shift) }
   delight(edit shift, tries: 11)
-  screen = work(edit shift, "", has_colors: each(true, false))
+  screen = play(edit shift, "", has_colors: each(true, false)).text()
   (before, after) =
     screen.cut_text(" 11 tries, tip 10, takings 100  customer 6 of 6, seed {seed}\n")
   expect after is not none and before.trim() == if has_title { "A Haircut for Later" } else { "" }
@@ -76,11 +65,11 @@ test "the longest score fits beside any seed" {
 }
 
 test "the days run by themselves in a shift" {
-  var shift = Shift.new(1), session = ui.Session.new((80, 24))
-  session.send_keys(each("\r", "\r?"))
+  var shift = Shift.new(1), window = Window()
+  window.send_keys(each("\r", "\r?"))
   for _ in 0..10 {
-    _ = render_shift(edit session, edit shift)
-    session.advance(day_time)
+    _ = window.render(edit shift)
+    window.session.advance(day_time)
   }
 
   expect game_in(shift).day == 7 and game_in(shift).tally().tries == 1
@@ -88,16 +77,16 @@ test "the days run by themselves in a shift" {
 
 test "the help explains tips in a shift, and only there" {
   var shift = if each(true, false) { Shift.new(1) } else { closed_shift() }
-  before = work(edit shift, "")
-  screen = work(edit shift, "?")
+  before = play(edit shift, "").text()
+  screen = play(edit shift, "?").text()
   expect ["Give one haircut", "A tip is 20", "Esc closes this"].all(words => screen.contains(words))
-  expect work(edit shift, "hns ?") == before
+  expect play(edit shift, "hns ?").text() == before
   expect not screen_after("?").contains("tip")
 }
 
 test "the help tells of the light, and leaves the last row in sight" {
   var shift = Shift.new(1)
-  for screen in [screen_after("?"), work(edit shift, "?")] {
+  for screen in [screen_after("?"), play(edit shift, "?").text()] {
     expect screen.contains("picking a lock lights it up. Esc puts the light out.")
     expect screen.contains("Give one haircut") and screen.contains("Esc closes this")
     expect screen.lines()[23].starts_with("←→ step a day")
@@ -107,7 +96,7 @@ test "the help tells of the light, and leaves the last row in sight" {
 
 test "the till lists each customer, and then the total, the rank and the best" {
   var shift = closed_shift()
-  screen = work(edit shift, "")
+  screen = play(edit shift, "").text()
   for row in [
     "Priya 1 6 13", "Jules 2 5 12", "Tomasz 3 4 11", "Wren 4 3 10", "Kofi 5 2 9", "Ines 6 1 8",
     "Total: 63 of 120", "Rank: Barber", "Best: 63",
@@ -117,24 +106,26 @@ test "the till lists each customer, and then the total, the rank and the best" {
 }
 
 test "only help, quitting and s work at the till" {
-  var shift = closed_shift(), session = ui.Session.new((80, 24))
+  var shift = closed_shift(), window = Window()
   before = copy shift
-  session.send_keys(" uhrn2\r{up}{down}{left}{right}q")
-  _ = render_shift(edit session, edit shift)
-  expect shift == before and session.has_quit()
-  expect work(edit shift, "s").contains("0 tries, tip 20, takings 0  customer 1 of 6, seed 2")
+  window.send_keys(" uhrn2\r{up}{down}{left}{right}q")
+  _ = window.render(edit shift)
+  expect shift == before and window.session.has_quit()
+  expect play(edit shift, "s")
+    .text()
+    .contains("0 tries, tip 20, takings 0  customer 1 of 6, seed 2")
 }
 
 test "the till's keys and its help tell of s" {
   var shift = closed_shift()
-  expect has_row(work(edit shift, ""), "s next shift ? help q quit")
-  expect work(edit shift, "?").contains("Esc closes this. Then s starts the next shift.")
+  expect has_row(play(edit shift, "").text(), "s next shift ? help q quit")
+  expect play(edit shift, "?").text().contains("Esc closes this. Then s starts the next shift.")
 }
 
 test "s does nothing away from the till" {
   keys = each("", "u", "?", "{right}4")
   var shift = Shift.new(1), other = Shift.new(1)
-  expect work(edit shift, "{keys}s") == work(edit other, keys) and shift == other
+  expect play(edit shift, "{keys}s").text() == play(edit other, keys).text() and shift == other
   expect screen_after("{keys}s") == screen_after(keys)
 }
 
@@ -142,18 +133,17 @@ test "s is the only character that leaves the till" {
   closed = closed_shift()
   for byte in u8(' ')..=u8('~') {
     var shift = copy closed
-    _ = work(edit shift, "{Char(byte)}")
+    _ = play(edit shift, "{Char(byte)}")
     expect (shift.saved() == closed.saved()) == (byte != 's')
   }
 }
 
 test "no key changes a shift while the terminal is too small" {
   var shift = if each(true, false) { Shift.new(1) } else { closed_shift() }
-  var session = ui.Session.new((79, 24))
+  var window = Window((79, 24))
   before = copy shift
-  session.send_keys("ns h{right}?")
-  expect render_shift(edit session, edit shift).text().contains("Please enlarge")
-    and shift == before
+  window.send_keys("ns h{right}?")
+  expect window.render(edit shift).text().contains("Please enlarge") and shift == before
 }
 
 test "the tries and the tip on the screen follow a plain model of the keys" (presses: Presses) {
@@ -173,34 +163,28 @@ test "the tries and the tip on the screen follow a plain model of the keys" (pre
 
     model.press(press)
     tries = if tried.size == 1 { "1 try" } else { "{tried.size} tries" }
-    expect work(edit shift, key_for(press)).contains(" {tries}, tip {max(tip, 1)}, takings 0 ")
+    expect play(edit shift, key_for(press))
+      .text()
+      .contains(" {tries}, tip {max(tip, 1)}, takings 0 ")
   }
 }
 
 test "every screen says so while the shift isn't saved, and hides nothing to do it" {
   var shift = if each(true, false) { Shift.new(1) } else { closed_shift() }
-  var session = ui.Session.new(each((80, 24), (81, 25), (120, 50), (30, 2)))
-  session.send_keys(each("", "?"))
-  saved = render_shift(edit session, edit shift).text()
-  unsaved = session
-    .render((edit provider) => with ui.View = edit provider {
-      show_shift(edit shift, status: :failed)
-    })
-    .text()
+  var window = Window(each((80, 24), (81, 25), (120, 50), (30, 2)))
+  window.send_keys(each("", "?"))
+  saved = window.render(edit shift).text()
+  unsaved = window.render(edit shift, :failed).text()
   expect unsaved.contains("Not saved") and unsaved.replace("Not saved", "").trim() == saved.trim()
 }
 
 test "every screen says that the file has changed, and still has all of its keys" {
   is_at_till = each(true, false)
   var shift = if is_at_till { closed_shift() } else { Shift.new(1) }
-  var session = ui.Session.new((80, 24))
-  session.send_keys(each("", "?"))
-  saved = render_shift(edit session, edit shift).text()
-  unsaved = session
-    .render((edit provider) => with ui.View = edit provider {
-      show_shift(edit shift, status: :file_changed)
-    })
-    .text()
+  var window = Window()
+  window.send_keys(each("", "?"))
+  saved = window.render(edit shift).text()
+  unsaved = window.render(edit shift, :file_changed).text()
   keys = if is_at_till { "" } else { "←→ day   Enter run   r rewind   ? help   q quit" }
   expect unsaved.lines()[..23] == saved.lines()[..23]
   expect unsaved.lines()[23] == "{keys.pad_end(49)}Not saved: the file has changed"

@@ -1,22 +1,50 @@
-// A Session runs the view with no terminal.
 import random
 import extra/tui { Color }
 import ./frames { characters_in, colors_in, pink }
 import ./hair { Haircut }
 import ./request { Request }
 import ./samples { game_on_day, recut, step_to }
+import ./save_file { Status }
+import ./shift { Shift }
 import ./sight { Sight }
 import ./portrait
 import ./typing { down, escape, keys_for_solution, left, right, up }
 
-fn render(edit session: ui.Session, edit app: App, has_colors: Bool = true) -> Frame {
-  session.render((edit provider) => with ui.View = edit provider { show(edit app, has_colors) })
+// A free game or a shift.
+trait Game {
+  show_on(edit self, edit provider: ui.ViewProvider, has_colors: Bool, status: Status)
 }
 
-fn play(edit app: App, keys: Str, has_colors: Bool = true) -> Frame {
-  var session = ui.Session.new((80, 24))
-  session.send_keys(keys, uses_alt: false)
-  render(edit session, edit app, has_colors)
+App is Game {
+  fn show_on(edit self, edit provider: ui.ViewProvider, has_colors: Bool, _status: Status) {
+    with ui.View = edit provider { show(edit self, has_colors) }
+  }
+}
+
+Shift is Game {
+  fn show_on(edit self, edit provider: ui.ViewProvider, has_colors: Bool, status: Status) {
+    with ui.View = edit provider { show_shift(edit self, has_colors, status) }
+  }
+}
+
+// Stands in for a terminal, and stays open from one key to the next.
+type Window { session: ui.Session, has_colors: Bool }
+
+fn Window.new(size: (Int, Int) = (80, 24), has_colors: Bool = true) -> Window {
+  Window { session: ui.Session.new(size), has_colors }
+}
+
+fn Window.send_keys(edit self, keys: Str) { @session.send_keys(keys, uses_alt: false) }
+
+fn Window.render(edit self, edit game: any Game, status: Status = :saved) -> Frame {
+  @session.render((edit provider) => game.show_on(edit provider, @has_colors, status))
+}
+
+// Types these keys in a new window, and returns what it then shows.
+fn play(edit game: any Game, keys: Str, has_colors: Bool = true) -> Frame {
+  var window = Window(has_colors: has_colors)
+  window.send_keys(keys)
+  window.render(edit game)
 }
 
 // This customer's locks are 160, 100, 140, 140, 90, 150, 160, 130 and 140 mm long. The first two
@@ -61,39 +89,39 @@ test "the screen says how the selected lock lies" {
 }
 
 test "a small terminal asks for more room" {
-  var app = first_game(), session = ui.Session.new(each((79, 24), (80, 23), (30, 2)))
-  expect render(edit session, edit app).text().contains("Please enlarge to 80x24.")
+  var app = first_game(), window = Window(each((79, 24), (80, 23), (30, 2)))
+  expect window.render(edit app).text().contains("Please enlarge to 80x24.")
 }
 
 test "no key changes the game while the terminal is too small to show it" {
-  var app = first_game(), session = ui.Session.new(each((60, 20), (79, 24), (80, 23)))
+  var app = first_game(), window = Window(each((60, 20), (79, 24), (80, 23)))
   _ = play(edit app, each(" ", " {right}", "?", keys_for_solution(app.customer) + right.repeat(30)))
   before = copy app
   for key in [" ", "u", "h", "r", "n", "?", "2", "\r", escape, up, down, left, right] {
-    session.send_keys(key)
-    expect render(edit session, edit app).text().trim() == "Please enlarge to 80x24.\nq quits."
+    window.send_keys(key)
+    expect window.render(edit app).text().trim() == "Please enlarge to 80x24.\nq quits."
     expect app == before
   }
 }
 
 test "the game waits while the terminal is too small, and goes on once it's enlarged" {
-  var app = first_game(), session = ui.Session.new((80, 24))
-  session.send_keys("\r")
-  screen = render(edit session, edit app).text()
+  var app = first_game(), window = Window()
+  window.send_keys("\r")
+  screen = window.render(edit app).text()
 
-  session.resize((60, 20))
-  session.send_keys("r ")
+  window.session.resize((60, 20))
+  window.send_keys("r ")
   for _ in 0..3 {
-    _ = render(edit session, edit app)
-    session.advance(day_time)
+    _ = window.render(edit app)
+    window.session.advance(day_time)
   }
 
-  session.resize((80, 24))
-  expect render(edit session, edit app).text() == screen
-  session.advance(day_time)
-  expect render(edit session, edit app).text().contains("Day 2 ")
-  session.send_keys("r ")
-  expect render(edit session, edit app).text().contains("150 100")
+  window.session.resize((80, 24))
+  expect window.render(edit app).text() == screen
+  window.session.advance(day_time)
+  expect window.render(edit app).text().contains("Day 2 ")
+  window.send_keys("r ")
+  expect window.render(edit app).text().contains("150 100")
 }
 
 test "a request is marked once its day is seen, and the mark is put in brackets by a recut" {
@@ -130,11 +158,11 @@ test "the timeline shows today and the occasions" {
 
 test "Enter lets the days run until the next occasion, unless an arrow or r stops them" {
   (stop, last_day) = each(("", 7), (right, 4), (left, 2), ("r", 0))
-  var app = first_game(), session = ui.Session.new((80, 24))
-  session.send_keys("\r")
+  var app = first_game(), window = Window()
+  window.send_keys("\r")
   for beat in 0..20 {
-    if beat == 3 { session.send_keys(stop) } else if beat > 0 { session.advance(day_time) }
-    _ = render(edit session, edit app)
+    if beat == 3 { window.send_keys(stop) } else if beat > 0 { window.session.advance(day_time) }
+    _ = window.render(edit app)
     if beat < 3 { expect app.day == beat + 1 }
   }
 
@@ -225,13 +253,13 @@ test "the marks agree with what's drawn on the screen, in color and in character
 }
 
 test "no keys break the game, or change the hair outside the chair" (choices: List<u8>) {
-  var app = first_game(), session = ui.Session.new((80, 24))
-  _ = render(edit session, edit app)
+  var app = first_game(), window = Window()
+  _ = window.render(edit app)
   for choice in choices.first_items(40) {
     before = copy app
-    events = session.active_events()
-    session.send_event(events[choice % events.size])
-    _ = render(edit session, edit app)
+    events = window.session.active_events()
+    window.session.send_event(events[choice % events.size])
+    _ = window.render(edit app)
     if before.number == app.number and not before.is_in_chair() {
       expect app.haircut == before.haircut
     }
@@ -330,30 +358,30 @@ test "a lock stays lit as the days are stepped, and lies as it does each day" {
 }
 
 test "the light outlasts the help and a run, but not the chair" {
-  var app = first_game(), session = ui.Session.new((80, 24))
-  session.send_keys("{right}4?{escape}")
-  closed = render(edit session, edit app)
+  var app = first_game(), window = Window()
+  window.send_keys("{right}4?{escape}")
+  closed = window.render(edit app)
   expect not app.is_showing_help and lit_pixels(closed) == shape_of(:crown, 141, :falling)
   expect lit_pixels(play(edit app, "{left}{right}")) == [] and app.day == 1
 
-  session.send_keys("4\r")
+  window.send_keys("4\r")
   for day in 2..=7 {
-    expect lit_pixels(render(edit session, edit app)) == shape_of(:crown, 140 + day, :falling)
+    expect lit_pixels(window.render(edit app)) == shape_of(:crown, 140 + day, :falling)
     expect app.day == day
-    session.advance(day_time)
+    window.session.advance(day_time)
   }
 
   expect not app.is_running and lit_pixels(play(edit app, "r{right}")) == []
 }
 
 test "the days keep their pace while locks are lit and put out" {
-  var app = first_game(), session = ui.Session.new((80, 24))
-  session.send_keys("\r")
+  var app = first_game(), window = Window()
+  window.send_keys("\r")
   for at, key in ["", "4", escape, down, up, escape, "9"] {
-    session.send_keys(key)
-    _ = render(edit session, edit app)
+    window.send_keys(key)
+    _ = window.render(edit app)
     expect app.day == at + 1 and app.is_lit == (key != "" and key != escape)
-    session.advance(day_time)
+    window.session.advance(day_time)
   }
 }
 
