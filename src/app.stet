@@ -46,7 +46,6 @@ pub type App {
   // Whether the selected lock has been lit up since the haircut left the chair.
   pub readonly is_lit: Bool = false,
   pub readonly refusal: Refusal? = none,
-  pub is_showing_help: Bool = false,
   // The locks for which the player has asked to see a length that works.
   pub readonly hinted: Set<Lock> = Set(),
   // Whether the days are passing by themselves, until the next occasion.

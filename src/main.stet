@@ -9,7 +9,7 @@ import extra/term_ui as ui
 import ./app { App }
 import ./save_file { SaveFile }
 import ./shift { Shift }
-import ./view
+import ./view { Screen }
 
 // Every write goes through the one function that looks at what it would replace.
 claim never uses files except [files.read, SaveFile.write]
@@ -35,7 +35,7 @@ fn run_on_screen<S: Copy + Owned>(
   edit state: S,
   show: concurrent fn(edit S, edit ui.ViewProvider),
 ) -> u8 {
-  (ending, received) = terminal.full_screen(time_to_stop, screen => with ScreenIo = screen.io() {
+  (ending, received) = terminal.full_screen(time_to_stop, tty => with ScreenIo = tty.io() {
     // Esc is a key of the game, so a key that arrives close behind it isn't taken for Alt.
     ui.run(edit state, ui.Options { uses_alt: false }, show)
   }) catch e {
@@ -50,18 +50,20 @@ fn run_on_screen<S: Copy + Owned>(
   }
 }
 
-fn play_freely(seed: Int, first: FirstCustomer, has_colors: Bool) -> u8 {
+type FreePlay { screen: Screen, app: App }
+
+fn play_freely(screen: Screen, seed: Int, first: FirstCustomer) -> u8 {
   claim never uses files
 
-  var app = App.new(seed, first)
-  run_on_screen(edit app, (edit draft, edit provider) => with ui.View = edit provider {
-    view.show(edit draft, has_colors)
+  var play = FreePlay { screen, app: App.new(seed, first) }
+  run_on_screen(edit play, (edit draft, edit provider) => with ui.View = edit provider {
+    view.show(edit draft.screen, edit draft.app)
   })
 }
 
-type Work { shift: Shift, file: SaveFile }
+type Work { screen: Screen, shift: Shift, file: SaveFile }
 
-fn work_a_shift(path: Path, seed: Int?, has_colors: Bool) -> u8 {
+fn work_a_shift(screen: Screen, path: Path, seed: Int?) -> u8 {
   (shift, file) = (save_file.resume(path, seed)
       else save_file.begin(path, seed else random_seed())) catch e {
     return match e {
@@ -70,9 +72,9 @@ fn work_a_shift(path: Path, seed: Int?, has_colors: Bool) -> u8 {
     }
   }
 
-  var work = Work { shift, file }
+  var work = Work { screen, shift, file }
   code = run_on_screen(edit work, (edit draft, edit provider) => with ui.View = edit provider {
-    view.show_shift(edit draft.shift, has_colors, draft.file.status)
+    view.show_shift(edit draft.screen, edit draft.shift, draft.file.status)
     draft.file.keep(draft.shift)
   })
 
@@ -98,9 +100,9 @@ fn report_refusal(name: Str, refusal: save_file.Refusal) -> u8 {
 
 pub fn main() -> u8 {
   options = cli.read<Options>("haircut") catch e { return cli.report(e) }
-  has_colors = terminal.palette(:output) is :ansi256 | :true_color
+  screen = Screen(has_colors: terminal.palette(:output) is :ansi256 | :true_color)
   match options.shift {
-    some(file) => work_a_shift(file.path(), options.seed, has_colors)
-    none => play_freely(options.seed else random_seed(), options.customer else 1, has_colors)
+    some(file) => work_a_shift(screen, file.path(), options.seed)
+    none => play_freely(screen, options.seed else random_seed(), options.customer else 1)
   }
 }

@@ -63,10 +63,7 @@ pub fn App.resume(seed: Int, number: Number, saved: SavedGame) -> App {
   claim succeeds == saved.suits(Customer.new(seed, number))
   claim if succeeds { saved.describes(result) }
   claim if succeeds {
-    result.refusal is none
-      and not result.is_showing_help
-      and not result.is_running
-      and not result.is_lit
+    result.refusal is none and not result.is_running and not result.is_lit
   }
 
   claim if succeeds {
@@ -112,10 +109,9 @@ pub fn App.resume(seed: Int, number: Number, saved: SavedGame) -> App {
   }
 }
 
-// Says that this is the same game as `left`, with the help closed, the days stopped and the
-// light out.
+// Says that this is the same game as `left`, with the days stopped and the light out.
 pub spec fn App.picks_up(self, left: App) -> Bool {
-  self == App { ..left, refusal: none, is_showing_help: false, is_running: false, is_lit: false }
+  self == App { ..left, refusal: none, is_running: false, is_lit: false }
 }
 
 // A save leaves nothing out: it describes just one game with a given customer.
@@ -124,7 +120,7 @@ pub proof fn one_game_per_save(saved: SavedGame, left: App, found: App) {
   require found.seed == left.seed
     and found.number == left.number
     and found.customer == left.customer
-  require found.refusal is none and not found.is_showing_help and not found.is_running
+  require found.refusal is none and not found.is_running
   require not found.is_lit
   claim found.picks_up(left)
 

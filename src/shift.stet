@@ -21,7 +21,6 @@ pub type Shift {
   pub readonly app: App?,
   // The best total of the shifts before this one.
   pub readonly earlier_best: Best,
-  pub is_showing_help: Bool = false,
 }
   // The customers come in order, and each one before the present one has paid once.
   claim if @app is some(app) {

@@ -54,19 +54,16 @@ fn reread(shift: Shift) -> Shift {
 // A key is often held down, so that the runs reach the shortest length and the last day.
 type Moves = List<(Move, u8)> where it.size <= 20
 
-test "a shift comes back from its save as it was, with the help closed and the days stopped" (
-  moves: Moves,
-) {
+test "a shift comes back from its save as it was, with the days stopped" (moves: Moves) {
   set_time_limit(120s)
   var shift = Shift.new(1, earlier_best: 50)
   for (move, repeats) in moves {
     for _ in 0..=repeats % 16 { shift.make(move) }
   }
 
-  shift.is_showing_help = true
   back = reread(shift)
   (before, after) = (game_in(shift), game_in(back))
-  expect not back.is_showing_help and not after.is_running and back.best() == 50
+  expect not after.is_running and back.best() == 50
   expect (after.haircut, after.day, after.selected) == (before.haircut, before.day, before.selected)
   expect (after.customer, after.hinted, after.tried)
     == (before.customer, before.hinted, before.tried)

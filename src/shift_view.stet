@@ -11,11 +11,11 @@ table notice_of(status: Status) -> Str {
   :file_changed => "Not saved: the file has changed"
 }
 
-pub fn show_shift(edit shift: Shift, has_colors: Bool = true, status: Status = :saved) {
+pub fn show_shift(edit screen: Screen, edit shift: Shift, status: Status) {
   notice = notice_of(status)
   show_if_room(notice, () => {
     show_centered(() => {
-      var frame = draw_shift(shift, has_colors, status)
+      var frame = draw_shift(shift, screen.has_colors, status)
       frame.put(screen_columns - notice.size, screen_rows - 1, notice, bad)  // below the help
       frame
     })
@@ -23,7 +23,7 @@ pub fn show_shift(edit shift: Shift, has_colors: Bool = true, status: Status = :
     on_move(shift.app?.is_running == true, move => shift.make(move))
     if ui.is_pressed(:char('s')) { shift.start_next() }
     whats_next = if shift.app is none { "Then s starts the next shift." } else { "" }
-    offer_help(edit shift.is_showing_help, "{help}\n\n{help_on_tips}", whats_next)
+    offer_help(edit screen.is_showing_help, "{help}\n\n{help_on_tips}", whats_next)
   })
 }
 

@@ -77,10 +77,13 @@ test "the days run by themselves in a shift" {
 
 test "the help explains tips in a shift, and only there" {
   var shift = if each(true, false) { Shift.new(1) } else { closed_shift() }
-  before = play(edit shift, "").text()
-  screen = play(edit shift, "?").text()
+  var window = Window()
+  before = window.render(edit shift).text()
+  window.send_keys("?")
+  screen = window.render(edit shift).text()
   expect ["Give one haircut", "A tip is 20", "Esc closes this"].all(words => screen.contains(words))
-  expect play(edit shift, "hns ?").text() == before
+  window.send_keys("hns ?")
+  expect window.render(edit shift).text() == before
   expect not screen_after("?").contains("tip")
 }
 
@@ -110,7 +113,7 @@ test "only help, quitting and s work at the till" {
   before = copy shift
   window.send_keys(" uhrn2\r{up}{down}{left}{right}q")
   _ = window.render(edit shift)
-  expect shift == before and window.session.has_quit()
+  expect shift == before and not window.screen.is_showing_help and window.session.has_quit()
   expect play(edit shift, "s")
     .text()
     .contains("0 tries, tip 20, takings 0  customer 1 of 6, seed 2")
@@ -144,6 +147,7 @@ test "no key changes a shift while the terminal is too small" {
   before = copy shift
   window.send_keys("ns h{right}?")
   expect window.render(edit shift).text().contains("Please enlarge") and shift == before
+  expect not window.screen.is_showing_help
 }
 
 test "the tries and the tip on the screen follow a plain model of the keys" (presses: Presses) {

@@ -39,12 +39,17 @@ const good = Style { color: :green, bold: true }
 const bad = Style { color: :red, bold: true }
 const warning = Style { color: :yellow, bold: true }
 
+// What's known about the screen apart from the game. None of it is saved.
+pub type Screen { has_colors: Bool, is_showing_help: Bool = false }
+
+pub fn Screen.new(has_colors: Bool) -> Screen { Screen { has_colors } }
+
 // This runs again after every key or timer, so change the state only inside a handler.
-pub fn show(edit app: App, has_colors: Bool = true) {
+pub fn show(edit screen: Screen, edit app: App) {
   show_if_room(() => {
-    show_centered(() => draw_free_game(app, has_colors))
+    show_centered(() => draw_free_game(app, screen.has_colors))
     on_move(app.is_running, move => app.make(move))
-    offer_help(edit app.is_showing_help, help)
+    offer_help(edit screen.is_showing_help, help)
   })
 }
 

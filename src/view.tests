@@ -12,32 +12,32 @@ import ./typing { down, escape, keys_for_solution, left, right, up }
 
 // A free game or a shift.
 trait Game {
-  show_on(edit self, edit provider: ui.ViewProvider, has_colors: Bool, status: Status)
+  show_on(edit self, edit provider: ui.ViewProvider, edit screen: Screen, status: Status)
 }
 
 App is Game {
-  fn show_on(edit self, edit provider: ui.ViewProvider, has_colors: Bool, _status: Status) {
-    with ui.View = edit provider { show(edit self, has_colors) }
+  fn show_on(edit self, edit provider: ui.ViewProvider, edit screen: Screen, _status: Status) {
+    with ui.View = edit provider { show(edit screen, edit self) }
   }
 }
 
 Shift is Game {
-  fn show_on(edit self, edit provider: ui.ViewProvider, has_colors: Bool, status: Status) {
-    with ui.View = edit provider { show_shift(edit self, has_colors, status) }
+  fn show_on(edit self, edit provider: ui.ViewProvider, edit screen: Screen, status: Status) {
+    with ui.View = edit provider { show_shift(edit screen, edit self, status) }
   }
 }
 
 // Stands in for a terminal, and stays open from one key to the next.
-type Window { session: ui.Session, has_colors: Bool }
+type Window { session: ui.Session, screen: Screen }
 
 fn Window.new(size: (Int, Int) = (80, 24), has_colors: Bool = true) -> Window {
-  Window { session: ui.Session.new(size), has_colors }
+  Window { session: ui.Session.new(size), screen: Screen(has_colors) }
 }
 
 fn Window.send_keys(edit self, keys: Str) { @session.send_keys(keys, uses_alt: false) }
 
 fn Window.render(edit self, edit game: any Game, status: Status = :saved) -> Frame {
-  @session.render((edit provider) => game.show_on(edit provider, @has_colors, status))
+  @session.render((edit provider) => game.show_on(edit provider, edit @screen, status))
 }
 
 // Types these keys in a new window, and returns what it then shows.
@@ -94,13 +94,15 @@ test "a small terminal asks for more room" {
 }
 
 test "no key changes the game while the terminal is too small to show it" {
-  var app = first_game(), window = Window(each((60, 20), (79, 24), (80, 23)))
-  _ = play(edit app, each(" ", " {right}", "?", keys_for_solution(app.customer) + right.repeat(30)))
-  before = copy app
+  var app = first_game(), window = Window()
+  window.send_keys(each(" ", " {right}", "?", keys_for_solution(app.customer) + right.repeat(30)))
+  _ = window.render(edit app)
+  window.session.resize(each((60, 20), (79, 24), (80, 23)))
+  before = (app, window.screen)
   for key in [" ", "u", "h", "r", "n", "?", "2", "\r", escape, up, down, left, right] {
     window.send_keys(key)
     expect window.render(edit app).text().trim() == "Please enlarge to 80x24.\nq quits."
-    expect app == before
+    expect (app, window.screen) == before
   }
 }
 
@@ -361,7 +363,7 @@ test "the light outlasts the help and a run, but not the chair" {
   var app = first_game(), window = Window()
   window.send_keys("{right}4?{escape}")
   closed = window.render(edit app)
-  expect not app.is_showing_help and lit_pixels(closed) == shape_of(:crown, 141, :falling)
+  expect not window.screen.is_showing_help and lit_pixels(closed) == shape_of(:crown, 141, :falling)
   expect lit_pixels(play(edit app, "{left}{right}")) == [] and app.day == 1
 
   window.send_keys("4\r")
