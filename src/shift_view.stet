@@ -15,8 +15,8 @@ pub fn show_shift(edit screen: Screen, edit shift: Shift, status: Status) {
   notice = notice_of(status)
   show_if_room(notice, () => {
     show_centered(() => {
-      var frame = draw_shift(shift, screen.has_colors, status)
-      frame.put(screen_columns - notice.size, screen_rows - 1, notice, bad)  // below the help
+      var frame = draw_shift(shift, screen.has_colors)
+      draw_keys(edit frame, if shift.app is none { till_keys } else { shift_keys }, notice)
       frame
     })
 
@@ -32,28 +32,7 @@ const help_on_tips = """
   A tip is {full_tip}, less {hint_price} for each lock hinted and {try_price} for each try after the first, but at least {least_tip}. A try is a new haircut that leaves the chair.
   """
 
-// The last row uses fewer words when it has the longer notice beside it.
-fn shift_key_rows(status: Status) -> KeyRows {
-  (step, run) = if status is :file_changed {
-    ("day", "run")
-  } else {
-    ("step a day", "next occasion")
-  }
-
-  [
-    [
-      ("↑↓ 1-9", "pick a lock"),
-      ("Space", "snip 10 mm"),
-      ("u", "take a snip back"),
-      ("h", "hint (costs {hint_price})"),
-    ],
-    [("←→", step), ("Enter", run), ("r", "rewind"), ("?", "help"), ("q", "quit")],
-  ]
-}
-
-const till_key_rows: KeyRows = [[("s", "next shift"), ("?", "help"), ("q", "quit")]]
-
-fn draw_shift(shift: Shift, has_colors: Bool, status: Status) -> Frame {
+fn draw_shift(shift: Shift, has_colors: Bool) -> Frame {
   app = shift.app else return draw_till(shift)
   tally = app.tally()
   var frame = draw_game(app, has_colors)
@@ -68,7 +47,6 @@ fn draw_shift(shift: Shift, has_colors: Bool, status: Status) -> Frame {
     app,
     if app.number < customer_count { "the next customer" } else { "the till" },
   )
-  draw_keys(edit frame, shift_key_rows(status))
   frame
 }
 
@@ -98,6 +76,5 @@ fn draw_till(shift: Shift) -> Frame {
   var frame = Frame.new((screen_columns, screen_rows))
   draw_title(edit frame, "closing time, seed {shift.seed}")
   for row, (line, style) in lines { frame.put(till_left, till_top + row, line, style) }
-  draw_keys(edit frame, till_key_rows)
   frame
 }

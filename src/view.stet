@@ -1,9 +1,9 @@
 // What the screen shows, and what each key does.
-part shift_view
+part keys, shift_view
 
 import extra/term_ui as ui
 import extra/tui { Frame, Style }
-import ./app { App, Move, Verdict }
+import ./app { App, Verdict }
 import ./booking { Booking }
 import ./hair { Day, Hair, Lock, snip_length }
 import ./light { Light }
@@ -17,9 +17,6 @@ import ./strokes { Pose }
 
 const screen_columns = 80
 const screen_rows = 24
-
-// How long a day lasts while the days run by themselves.
-const day_time = 80ms
 
 // Where the parts of the screen begin.
 const panel_left = paint.columns + 1
@@ -102,31 +99,11 @@ fn offer_help(edit is_open: Bool, text: Str, whats_next: Str = "") {
   })
 }
 
-// Calls `make` if a key or the passing of a day calls for a move.
-fn on_move(is_running: Bool, make: fn(Move)) {
-  if is_running and ui.every("growth", day_time) { make(:run_one_day) }
-  for lock in Lock.all {
-    if ui.is_pressed(:char(Char(u8(Int('0') + number_of(lock))))) { make(:select(lock)) }
-  }
-
-  if ui.is_pressed(:down) { make(:select_next) }
-  if ui.is_pressed(:up) { make(:select_previous) }
-  if ui.is_pressed(:escape) { make(:put_out_light) }
-  if ui.is_pressed(:char(' ')) { make(:snip) }
-  if ui.is_pressed(:char('u')) { make(:take_back_snip) }
-  if ui.is_pressed(:char('h')) { make(:ask_for_hint) }
-  if ui.is_pressed(:right) { make(:step_forward) }
-  if ui.is_pressed(:left) { make(:step_back) }
-  if ui.is_pressed(:enter) { make(:go_on) }
-  if ui.is_pressed(:char('r')) { make(:rewind) }
-  if ui.is_pressed(:char('n')) { make(:call_next) }
-}
-
 fn draw_free_game(app: App, has_colors: Bool) -> Frame {
   var frame = draw_game(app, has_colors)
   draw_title(edit frame, "customer {app.number}, seed {app.seed}")
   draw_status(edit frame, app, "the next customer")
-  draw_keys(edit frame, key_rows)
+  draw_keys(edit frame, free_keys)
   frame
 }
 
@@ -181,31 +158,6 @@ fn draw_status(edit frame: Frame, app: App, whats_next: Str) {
     frame.put(0, status_top, "{quote} Press n for {whats_next}.", good)
   } else {
     frame.put(0, status_top, quote, Style { italic: true })
-  }
-}
-
-// Each key comes with what it does.
-type KeyRows = List<List<(Text, Text)>>
-
-const key_rows: KeyRows = [
-  [
-    ("↑↓ 1-9", "pick a lock"),
-    ("Space", "snip 10 mm"),
-    ("u", "take a snip back"),
-    ("h", "hint"),
-    ("?", "help"),
-  ],
-  [("←→", "step a day"), ("Enter", "next occasion"), ("r", "rewind to the chair"), ("q", "quit")],
-]
-
-fn draw_keys(edit frame: Frame, rows: KeyRows) {
-  for row, keys in rows {
-    var column = 0
-    for (key, action) in keys {
-      frame.put(column, keys_top + row, key, accent)
-      frame.put(column + key.char_count() + 1, keys_top + row, action, muted)
-      column += key.char_count() + action.size + 4
-    }
   }
 }
 
