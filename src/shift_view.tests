@@ -1,3 +1,4 @@
+import ./model { Model, Presses, arrival_lengths, key_for }
 import ./samples { delight, game_in, serve }
 import ./typing { down, escape, keys_for_solution, left, right, up }
 

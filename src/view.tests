@@ -2,6 +2,7 @@ import random
 import extra/tui { Color }
 import ./frames { characters_in, colors_in, pink }
 import ./hair { Haircut }
+import ./model { Model, Press, Presses, arrival_lengths, daily_growth, key_for }
 import ./request { Request }
 import ./samples { game_on_day, recut, step_to }
 import ./save_file { Status }
@@ -57,30 +58,6 @@ fn screen_after(keys: Str) -> Text {
   play(edit app, keys).text()
 }
 
-test "Space snips the lock that a digit or an arrow picked" {
-  expect screen_after(" 3  ").contains("150 100 120 140")
-  expect screen_after("{down} {up}{up} ").contains("160  90 140 140  90 150 160 130 130")
-}
-
-test "u takes a snip back" {
-  expect screen_after("  u").contains("150 100")
-  expect screen_after("u").contains("as long as it was")
-}
-
-test "the arrows step through the days, and r rewinds with the haircut kept" {
-  expect screen_after(" {right}{right}{right}{left}").contains("156 108")
-  expect screen_after(" {right}r{left}") == screen_after(" ")
-}
-
-test "the days end at the last occasion" {
-  expect screen_after(right.repeat(31)) == screen_after(right.repeat(30))
-}
-
-test "nothing can be cut or put back after the day in the chair" {
-  screen = screen_after(" {right}{each(" ", "u")}")
-  expect screen.contains("153 104") and screen.contains("only cut in the chair")
-}
-
 test "the screen says how the selected lock lies" {
   expect screen_after("").contains("fringe: falls")
   expect screen_after("2    ").contains("forelock: sprung up!")
@@ -134,18 +111,6 @@ test "a request is marked once its day is seen, and the mark is put in brackets 
   expect screen_after("{week}r ").contains("(✗) Hair off the collar")
 }
 
-test "every customer can be delighted from the keyboard, and then the next comes in" {
-  set_time_limit(120s)
-  var app = App.new(each(0..3), 1)
-  for number in 1..=6 {
-    _ = play(edit app, keys_for_solution(app.customer) + right.repeat(app.customer.last_day() - 1))
-    expect play(edit app, "n").text().contains("isn't happy yet") and app.number == number
-    expect play(edit app, right).text().contains("Press n for the next customer")
-    _ = play(edit app, "n")
-    expect app.number == number + 1 and app.is_in_chair() and not app.is_delighted()
-  }
-}
-
 test "the customer gives an order, and then says how each occasion went" {
   expect screen_after("").contains("Priya: Make me tidy next week and splendid in a month.")
   expect screen_after(right.repeat(7)).contains("Oh no! I asked for hair off the collar.")
@@ -156,32 +121,6 @@ test "the customer gives an order, and then says how each occasion went" {
 test "the timeline shows today and the occasions" {
   expect screen_after("").contains("In the chair ●──────────────◆──")
   expect screen_after(right.repeat(8)).contains("Day 8        ━━━━━━━━━━━━━━━◆━●──")
-}
-
-test "Enter lets the days run until the next occasion, unless an arrow or r stops them" {
-  (stop, last_day) = each(("", 7), (right, 4), (left, 2), ("r", 0))
-  var app = first_game(), window = Window()
-  window.send_keys("\r")
-  for beat in 0..20 {
-    if beat == 3 { window.send_keys(stop) } else if beat > 0 { window.session.advance(day_time) }
-    _ = window.render(edit app)
-    if beat < 3 { expect app.day == beat + 1 }
-  }
-
-  expect app.day == last_day and not app.is_running
-}
-
-test "a second Enter skips to the occasion, and one after the last goes back to the chair" {
-  expect screen_after("\r\r") == screen_after(right.repeat(7))
-  expect screen_after("\r\r\r\r") == screen_after(right.repeat(30))
-  expect screen_after("\r\r\r\r\r") == screen_after(right.repeat(30) + "r")
-}
-
-test "h gives a length for the selected lock alone, and cuts nothing" {
-  expect screen_after("h").contains("fringe: falls (cut to 30)")
-  expect screen_after("h").contains("160 100")
-  expect not screen_after("h2").contains("cut to")
-  expect screen_after("h21") == screen_after("h")
 }
 
 test "? shows all of the help, which takes the keys until it's closed" {
@@ -252,20 +191,6 @@ test "the marks agree with what's drawn on the screen, in color and in character
 
   // Every request was seen both met and missed.
   expect outcomes.size == 2 * Request.all.size
-}
-
-test "no keys break the game, or change the hair outside the chair" (choices: List<u8>) {
-  var app = first_game(), window = Window()
-  _ = window.render(edit app)
-  for choice in choices.first_items(40) {
-    before = copy app
-    events = window.session.active_events()
-    window.session.send_event(events[choice % events.size])
-    _ = window.render(edit app)
-    if before.number == app.number and not before.is_in_chair() {
-      expect app.haircut == before.haircut
-    }
-  }
 }
 
 // Returns the pixels of the head that are pink, or that are in a cell with a `/`.
@@ -449,84 +374,6 @@ test "Esc does nothing in the chair" {
   var app = first_game()
   before = play(edit app, each("4", "4u", "{right}4r")).runs()
   expect play(edit app, escape).runs() == before
-}
-
-type Press =
-  | pick(Lock)
-  | arrow_up
-  | arrow_down
-  | put_out
-  | snip
-  | take_back
-  | hint
-  | forward
-  | back
-  | rewind
-
-type Presses = List<(Press, u8)> where it.size <= 20
-
-const arrival_lengths: List<Int> = [160, 100, 140, 140, 90, 150, 160, 130, 140]
-const daily_growth: List<Int> = [3, 4, 2, 1, 1, 4, 4, 1, 2]
-
-// The first game, as README.md describes its keys.
-type Model { lengths: List<Int>, selected: Int = 0, day: Int = 0, is_lit: Bool = false }
-
-fn Model.press(edit self, press: Press) {
-  match press {
-    :pick(lock) => @selected = Int(lock)
-    :arrow_up => @selected = (@selected + 8) % 9
-    :arrow_down => @selected = (@selected + 1) % 9
-    :snip if @day == 0 => @lengths[@selected] = max(@lengths[@selected] - 10, 10)
-    :take_back if @day == 0 =>
-      @lengths[@selected] = min(@lengths[@selected] + 10, arrival_lengths[@selected])
-    :forward => @day = min(@day + 1, 30)
-    :back => @day = max(@day - 1, 0)
-    :rewind => @day = 0
-    :put_out => @is_lit = false
-    :snip | :take_back | :hint => {}
-  }
-
-  if press is :pick(_) | :arrow_up | :arrow_down { @is_lit = true }
-  if @day == 0 { @is_lit = false }
-}
-
-fn key_for(press: Press) -> Text {
-  match press {
-    :pick(lock) => "{Int(lock) + 1}"
-    :arrow_up => up
-    :arrow_down => down
-    :put_out => escape
-    :snip => " "
-    :take_back => "u"
-    :hint => "h"
-    :forward => right
-    :back => left
-    :rewind => "r"
-  }
-}
-
-fn numbers_after(title: Str, line: Str) -> List<Int> {
-  (_, some(rest)) = line.cut_text(title) else panic("the row has no title")
-  rest.words().map(word => word.to_int() else panic("that isn't a number"))
-}
-
-test "the lengths on the screen follow a plain model of the keys" (presses: Presses) {
-  set_time_limit(120s)
-  var app = first_game(), model = Model { lengths: arrival_lengths }
-  for (press, repeats) in presses {
-    // A key is often held down, so that the runs reach the shortest length and the last day.
-    count = 1 + Int(repeats) % 16
-    for _ in 0..count { model.press(press) }
-    screen = play(edit app, key_for(press).repeat(count)).text()
-    lines = screen.lines()
-    expect numbers_after("a day", lines[locks_top + 2]) == daily_growth
-    expect numbers_after("mm", lines[locks_top + 1])
-      == List.filled_by(9, at => model.lengths[at] + daily_growth[at] * model.day)
-    expect lines[timeline_top].starts_with(
-      if model.day == 0 { "In the chair" } else { "Day {model.day} " }
-    )
-    expect screen.contains(" {Lock.all[model.selected].title}: ")
-  }
 }
 
 test "the head out of the chair follows a plain model of the light" (presses: Presses) {
