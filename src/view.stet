@@ -1,17 +1,14 @@
 // What the screen shows, and what each key does.
-part keys, shift_view
+part head, keys, shift_view
 
 import extra/term_ui as ui
 import extra/tui { Frame, Style }
 import ./app { App, Verdict }
 import ./booking { Booking }
 import ./hair { Day, Hair, Lock, snip_length }
-import ./light { Light }
 import ./looks
 import ./paint
 import ./picture { Picture, falling_length }
-import ./portrait
-import ./sketch
 import ./speech
 import ./strokes { Pose }
 
@@ -159,45 +156,6 @@ fn draw_status(edit frame: Frame, app: App, whats_next: Str) {
   } else {
     frame.put(0, status_top, quote, Style { italic: true })
   }
-}
-
-// The light is on the selected lock: always in the chair, and out of it only once it's been lit.
-fn light_for(app: App, picture: Picture) -> Light? {
-  claim (result is none) == (app.day > 0 and not app.is_lit)
-
-  // The light is never anywhere that today's picture has no hair.
-  claim if result is some(light) and picture == Picture.of(app.haircut, app.day) {
-    every at in 0..portrait.pixel_count {
-      if light.stencil[at] { picture.pixels[at] is :hair(_) }
-    }
-  }
-
-  if not app.is_in_chair() and not app.is_lit { return none }
-  lock = app.selected
-  Light {
-    lock,
-    stencil: strokes.covered_by(lock, app.haircut.length_on(app.day, lock), picture.pose_of(lock)),
-    judged: app.todays_booking()?.requests.map(request => request.topic) else [],
-  }
-}
-
-fn draw_head(app: App, picture: Picture, has_colors: Bool) -> Frame {
-  palette = looks.palette(app.seed, app.number, app.is_in_chair(), app.todays_booking()?.occasion)
-  light = light_for(app, picture)
-  var frame = if has_colors {
-    paint.draw(picture, palette, light)
-  } else {
-    sketch.draw(picture, light)
-  }
-
-  if not app.is_in_chair() { return frame }
-
-  for lock in Lock.all {
-    (column, row) = strokes.root(lock)
-    paint.label(edit frame, column, row, "{number_of(lock)}", palette)
-  }
-
-  frame
 }
 
 table mark(verdict: Verdict) -> (Str, Style) {
