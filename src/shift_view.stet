@@ -1,9 +1,8 @@
-// What a shift adds to the screen: the score, the price of a hint and the till.
+// What a shift adds to the screen: the score, the notice of a failed save and the till.
 part of view
 
 import ./save_file { Status }
 import ./shift { Shift, customer_count, rank, top_total }
-import ./tips { full_tip, hint_price, least_tip, try_price }
 
 table notice_of(status: Status) -> Str {
   :saved        => ""
@@ -22,15 +21,10 @@ pub fn show_shift(edit screen: Screen, edit shift: Shift, status: Status) {
 
     on_move(shift.app?.is_running == true, move => shift.make(move))
     if ui.is_pressed(:char('s')) { shift.start_next() }
-    whats_next = if shift.app is none { "Then s starts the next shift." } else { "" }
-    offer_help(edit screen.is_showing_help, "{help}\n\n{help_on_tips}", whats_next)
+    postscript = if shift.app is none { "Then s starts the next shift." } else { "" }
+    offer_help(edit screen.is_showing_help, "{help}\n\n{help_on_tips}", postscript)
   })
 }
-
-// There's room for two lines, if the help is to leave the last row in sight.
-const help_on_tips = """
-  A tip is {full_tip}, less {hint_price} for each lock hinted and {try_price} for each try after the first, but at least {least_tip}. A try is a new haircut that leaves the chair.
-  """
 
 fn draw_shift(shift: Shift, has_colors: Bool) -> Frame {
   app = shift.app else return draw_till(shift)

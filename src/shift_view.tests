@@ -2,12 +2,6 @@ import ./model { Model, Presses, arrival_lengths, key_for }
 import ./samples { delight, game_in, serve }
 import ./typing { down, escape, keys_for_solution, left, right, up }
 
-fn closed_shift() -> Shift {
-  var shift = Shift.new(1)
-  for number in 1..=6 { serve(edit shift, hints: number, tries: 7 - number) }
-  shift
-}
-
 fn has_row(screen: Str, words: Str) -> Bool {
   screen.lines().any(line => line.words().list().join(" ") == words)
 }
@@ -74,28 +68,6 @@ test "the days run by themselves in a shift" {
   }
 
   expect game_in(shift).day == 7 and game_in(shift).tally().tries == 1
-}
-
-test "the help explains tips in a shift, and only there" {
-  var shift = if each(true, false) { Shift.new(1) } else { closed_shift() }
-  var window = Window()
-  before = window.render(edit shift).text()
-  window.send_keys("?")
-  screen = window.render(edit shift).text()
-  expect ["Give one haircut", "A tip is 20", "Esc closes this"].all(words => screen.contains(words))
-  window.send_keys("hns ?")
-  expect window.render(edit shift).text() == before
-  expect not screen_after("?").contains("tip")
-}
-
-test "the help tells of the light, and leaves the last row in sight" {
-  var shift = Shift.new(1)
-  for screen in [screen_after("?"), play(edit shift, "?").text()] {
-    expect screen.contains("picking a lock lights it up. Esc puts the light out.")
-    expect screen.contains("Give one haircut") and screen.contains("Esc closes this")
-    expect screen.lines()[23].starts_with("←→ step a day")
-      and screen.lines()[23].ends_with("q quit")
-  }
 }
 
 test "the till lists each customer, and then the total, the rank and the best" {

@@ -1,3 +1,5 @@
+// The helpers here are for the tests of the view's parts too.
+import ./samples { serve }
 import ./save_file { Status }
 import ./shift { Shift }
 import ./typing { down, escape, keys_for_solution, left, right, up }
@@ -43,6 +45,12 @@ fn play(edit game: any Game, keys: Str, has_colors: Bool = true) -> Frame {
 // grow by 3 and 4 a day, and the second is a cowlick at 60.
 fn first_game() -> App { App.new(1, 1) }
 
+fn closed_shift() -> Shift {
+  var shift = Shift.new(1)
+  for number in 1..=6 { serve(edit shift, hints: number, tries: 7 - number) }
+  shift
+}
+
 // Returns the text on the screen after these keys are typed.
 fn screen_after(keys: Str) -> Text {
   var app = first_game()
@@ -85,21 +93,4 @@ test "the game waits while the terminal is too small, and goes on once it's enla
   expect window.render(edit app).text().contains("Day 2 ")
   window.send_keys("r ")
   expect window.render(edit app).text().contains("150 100")
-}
-
-test "the customer gives an order, and then says how each occasion went" {
-  expect screen_after("").contains("Priya: Make me tidy next week and splendid in a month.")
-  expect screen_after(right.repeat(7)).contains("Oh no! I asked for hair off the collar.")
-  expect screen_after(right.repeat(30)).contains("I look splendid!")
-  expect not screen_after(right).contains("Priya")
-}
-
-test "the timeline shows today and the occasions" {
-  expect screen_after("").contains("In the chair ●──────────────◆──")
-  expect screen_after(right.repeat(8)).contains("Day 8        ━━━━━━━━━━━━━━━◆━●──")
-}
-
-test "? shows all of the help, which takes the keys until it's closed" {
-  expect screen_after("?").contains("Under 50 mm") and screen_after("?").contains("Esc closes this")
-  expect screen_after("? {each("?", "\r", escape)}") == screen_after("")
 }
