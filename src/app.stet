@@ -52,26 +52,19 @@ pub type App {
   pub readonly is_running: Bool = false,
   // Every haircut that has left the chair.
   pub readonly tried: Set<Cut> = Set(),
-  // The haircut that each day out of the chair was last seen with.
-  seen: Map<Day, Haircut> = Map(),
+  // What each day was last seen with, from day 1 to the furthest that has been reached.
+  seen: List<Cut> = [],
 }
   // The player cuts the same hair that the requests came from.
   claim @haircut.hair == @customer.solution.hair
-  claim @day <= @customer.last_day()
+  claim @day <= @seen.size <= @customer.last_day()
   // A haircut always leaves the chair unlit.
   claim @day > 0 or not @is_lit
-  // The day on the screen counts as seen, so its marks are never missing or out of date.
-  claim @day == 0 or @seen.get(@day) == @haircut
-  // So do the days on the way to it, and no day was ever skipped.
-  claim every day in 1..=@day { @seen.get(day) == @haircut }
-  claim @seen.size <= @customer.last_day()
-  claim every day: Day { @seen.has(day) == (1 <= day <= @seen.size) }
+  // The day on the screen and those on the way to it count as seen, so their marks are never
+  // missing or out of date.
+  claim every day in 1..=@day { @seen_on(day) == @haircut.snips }
   // No mark comes free: each is from a haircut that counts as a try.
-  claim every day: Day {
-    if @seen.get(day) is some(earlier) {
-      earlier.hair == @haircut.hair and @tried.has(earlier.snips)
-    }
-  }
+  claim every cut in @seen { @tried.has(cut) }
   claim @tried.is_empty() == @seen.is_empty()
   claim every cut in @tried { @haircut.hair.allows(cut) }
   // Until the next customer is called, the requests stay as they are, and so does the haircut
@@ -93,8 +86,7 @@ pub fn App.new(seed: Int, number: Number) -> App {
     result.haircut.snips_of(lock) == 0 and result.hint(lock) is none
   }
 
-  claim every day: Day { not result.seen.has(day) }
-  claim result.hinted.is_empty() and result.tried.is_empty()
+  claim result.seen.is_empty() and result.hinted.is_empty() and result.tried.is_empty()
 
   customer = Customer.new(seed, number)
   App { seed, number, customer, haircut: Haircut.uncut(customer.hair()) }
@@ -207,13 +199,16 @@ pub fn App.tally(self) -> Tally {
   Tally { hints: @hinted.size, tries: @tried.size }
 }
 
+// Returns what a day was last seen with, or none if it has never been reached.
+fn App.seen_on(self, day: Day) -> Cut? { @seen.get(day - 1) }
+
 // Says that the player last saw this day with the present haircut.
-pub spec fn App.has_seen(self, day: Day) -> Bool { @seen.get(day) == @haircut }
+pub spec fn App.has_seen(self, day: Day) -> Bool { @seen_on(day) == @haircut.snips }
 
 // Says that `after` remembers what `before` had seen, and has seen nothing more but its own day.
 spec fn sees_only_today(before: App, after: App) -> Bool {
   every day: Day {
-    day == after.day or after.seen.get(day) == before.seen.get(day)
+    day == after.day or after.seen_on(day) == before.seen_on(day)
   }
 }
 
@@ -225,7 +220,7 @@ fn App.go_to(edit self, day: Day) {
   @is_running = false
   @refusal = none
   if day > 0 {
-    @seen[day] = @haircut
+    if day > @seen.size { @seen.push(@haircut.snips) } else { @seen[day - 1] = @haircut.snips }
     @tried.add(@haircut.snips)
   }
 }
@@ -280,7 +275,7 @@ pub fn App.go_on(edit self) {
 
   // It marks no day that it doesn't reach, and forgets none.
   claim every day: Day {
-    day == @day or old @day < day < @day or @seen.get(day) == (old @seen).get(day)
+    day == @day or old @day < day < @day or @seen_on(day) == (old self).seen_on(day)
   }
 
   if @day == @customer.last_day() { return @rewind() }
@@ -294,7 +289,7 @@ pub fn App.go_on(edit self) {
     }
 
     invariant every day: Day {
-      old @day < day <= @day or @seen.get(day) == (old @seen).get(day)
+      old @day < day <= @day or @seen_on(day) == (old self).seen_on(day)
     }
 
     decreases @customer.last_day() - @day
@@ -308,24 +303,28 @@ pub fn App.todays_booking(self) -> Booking? {
 }
 
 pub fn App.verdict(self, booking: Booking, request: Request) -> Verdict {
+  claim never panics
   claim if result is :current(is_met) {
     is_met == request.is_met_by(Picture.of(@haircut, booking.day))
   }
 
   claim if booking.day == @day and @day > 0 { result is :current(_) }
   claim (result is :current(_)) == @has_seen(booking.day)
-  claim (result is :unseen) == not @seen.has(booking.day)
-  claim if result is :outdated(was_met) and @seen.get(booking.day) is some(earlier) {
-    was_met == request.is_met_by(Picture.of(earlier, booking.day))
+  claim (result is :unseen) == (@seen_on(booking.day) is none)
+  claim if result is :outdated(was_met) {
+    @seen_on(booking.day) is some(cut)
+      and Haircut.of(@haircut.hair, cut) is some(earlier)
+      and was_met == request.is_met_by(Picture.of(earlier, booking.day))
   }
 
-  tried = @seen.get(booking.day) else return :unseen
-  is_met = request.is_met_by(Picture.of(tried, booking.day))
-  if tried == @haircut { :current(is_met) } else { :outdated(is_met) }
+  cut = @seen_on(booking.day) else return :unseen
+  last_seen = Haircut.of(@haircut.hair, cut) else panic("only a haircut that was given is seen")
+  is_met = request.is_met_by(Picture.of(last_seen, booking.day))
+  if cut == @haircut.snips { :current(is_met) } else { :outdated(is_met) }
 }
 
 fn App.has_seen_every_booking(self) -> Bool {
-  @customer.bookings.all(booking => @seen.get(booking.day) == @haircut)
+  @customer.bookings.all(booking => @seen_on(booking.day) == @haircut.snips)
 }
 
 pub fn App.is_delighted(self) -> Bool {

@@ -40,10 +40,7 @@ pub spec fn SavedGame.describes(self, app: App) -> Bool {
     and @selected == app.selected
     and @hinted == app.hinted
     and @tried == app.tried
-    and @seen.size == app.seen.size
-    and every day: Day {
-      if app.seen.get(day) is some(earlier) { @seen.get(day - 1) == earlier.snips }
-    }
+    and @seen == app.seen
 }
 
 pub fn App.saved(self) -> SavedGame {
@@ -55,7 +52,7 @@ pub fn App.saved(self) -> SavedGame {
     selected: @selected,
     hinted: @hinted,
     tried: @tried,
-    seen: List.filled_by(@seen.size, at => @seen[at + 1].snips),
+    seen: @seen,
   }
 }
 
@@ -80,19 +77,8 @@ pub fn App.resume(seed: Int, number: Number, saved: SavedGame) -> App {
   if any at in 0..saved.day { saved.seen.get(at) != saved.snips } { fail Flaw.skipped_day }
   if saved.tried.is_empty() != saved.seen.is_empty() { fail Flaw.miscounted_tries }
 
-  var seen = Map<Day, Haircut>()
-  for at, cut in saved.seen {
-    invariant seen.size == at
-    invariant every day: Day { seen.has(day) == (1 <= day <= at) }
-    invariant every day: Day {
-      if seen.get(day) is some(earlier) {
-        earlier.hair == hair
-          and saved.seen.get(day - 1) == earlier.snips
-          and saved.tried.has(earlier.snips)
-      }
-    }
-
-    seen[at + 1] = Haircut.of(hair, cut) else fail Flaw.short_lock
+  for cut in saved.seen {
+    if not hair.allows(cut) { fail Flaw.short_lock }
     if not saved.tried.has(cut) { fail Flaw.miscounted_tries }
   }
 
@@ -105,7 +91,7 @@ pub fn App.resume(seed: Int, number: Number, saved: SavedGame) -> App {
     selected: saved.selected,
     hinted: saved.hinted,
     tried: saved.tried,
-    seen,
+    seen: saved.seen,
   }
 }
 
@@ -123,6 +109,4 @@ pub proof fn one_game_per_save(saved: SavedGame, left: App, found: App) {
   require found.refusal is none and not found.is_running
   require not found.is_lit
   claim found.picks_up(left)
-
-  prove every day: Day { found.seen.get(day) == left.seen.get(day) }
 }
