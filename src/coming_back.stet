@@ -14,7 +14,7 @@ pub fn come_back_to(shift: Shift) -> Shift {
     and result.earlier_best == shift.earlier_best
   claim succeeds
     and if shift.app is some(left) {
-      result.app is some(app) and app.picks_up(left)
+      result.app is some(app) and app == left.at_rest()
     } else {
       result.app is none
     }

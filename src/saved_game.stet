@@ -43,6 +43,11 @@ pub spec fn SavedGame.describes(self, app: App) -> Bool {
     and @seen == app.seen
 }
 
+// The same game without what a save leaves out: the refused key, the run and the light.
+pub spec fn App.at_rest(self) -> App {
+  App { ..self, refusal: none, is_running: false, is_lit: false }
+}
+
 pub fn App.saved(self) -> SavedGame {
   claim result.describes(self) and result.suits(@customer)
 
@@ -58,11 +63,7 @@ pub fn App.saved(self) -> SavedGame {
 
 pub fn App.resume(seed: Int, number: Number, saved: SavedGame) -> App {
   claim succeeds == saved.suits(Customer.new(seed, number))
-  claim if succeeds { saved.describes(result) }
-  claim if succeeds {
-    result.refusal is none and not result.is_running and not result.is_lit
-  }
-
+  claim if succeeds { saved.describes(result) and result == result.at_rest() }
   claim if succeeds {
     result.seed == seed
       and result.number == number
@@ -95,18 +96,12 @@ pub fn App.resume(seed: Int, number: Number, saved: SavedGame) -> App {
   }
 }
 
-// Says that this is the same game as `left`, with the days stopped and the light out.
-pub spec fn App.picks_up(self, left: App) -> Bool {
-  self == App { ..left, refusal: none, is_running: false, is_lit: false }
-}
-
-// A save leaves nothing out: it describes just one game with a given customer.
+// A save leaves nothing else out: it describes just one game at rest with a given customer.
 pub proof fn one_game_per_save(saved: SavedGame, left: App, found: App) {
   require saved.describes(left) and saved.describes(found)
   require found.seed == left.seed
     and found.number == left.number
     and found.customer == left.customer
-  require found.refusal is none and not found.is_running
-  require not found.is_lit
-  claim found.picks_up(left)
+  require found == found.at_rest()
+  claim found == left.at_rest()
 }
