@@ -1,7 +1,7 @@
 import ./request { Request }
 import ./samples { even_hair }
 
-// The fringe is cut to 50 mm, and the rest is left at 120.
+// The fringe and the forelock are cut to 50 mm, and the rest is left at 120.
 fn short_fringe() -> Haircut {
   var haircut = Haircut.uncut(even_hair(120))
   for lock in [Lock.fringe, Lock.forelock] { haircut.trim_to(lock, 50) }

@@ -3,7 +3,9 @@
 import random { Rng }
 import ./booking { Booking, Occasion, all_met }
 import ./challenge
-import ./hair { Day, Hair, Haircut, Lock, fastest_growth, longest_on_arrival, snip_length }
+import ./hair {
+  Day, Hair, Haircut, Lock, fastest_growth, lock_count, longest_on_arrival, snip_length,
+}
 import ./picture { Picture }
 import ./request { Request }
 
@@ -140,8 +142,8 @@ const streak_places: [Lock; 3] = [:fringe, :above_ear, :back]
 
 fn random_hair(edit rng: Rng, has_streak: Bool) -> Hair {
   var hair = Hair {
-    lengths: [longest_on_arrival; 9],
-    growth: [1; 9],
+    lengths: [longest_on_arrival; lock_count],
+    growth: [1; lock_count],
     cowlick: cowlick_places[rng.below(cowlick_places.size)],
     awkward_length: snip_length * rng.between(5, 9),
     streak: if has_streak { rng.choice(streak_places) } else { none },

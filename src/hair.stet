@@ -18,13 +18,15 @@ pub const snip_length = 10
 pub const shortest = 10
 pub const longest_on_arrival = 160
 pub const fastest_growth = 4
-pub const last_day = 42
+
+// No occasion is further away than this.
+pub const max_day = 42
 
 // Day 0 is the day in the chair.
-pub type Day = Int where 0 <= it <= last_day
+pub type Day = Int where 0 <= it <= max_day
 pub type ChairLength = Int where shortest <= it <= longest_on_arrival
 pub type DailyGrowth = Int where 1 <= it <= fastest_growth
-pub type Length = Int where shortest <= it <= longest_on_arrival + fastest_growth * last_day
+pub type Length = Int where shortest <= it <= longest_on_arrival + fastest_growth * max_day
 pub type Snips = Int where 0 <= it <= longest_on_arrival / snip_length
 
 // How many snips each lock has had.
@@ -133,13 +135,13 @@ pub proof fn never_longer_than_it_came(haircut: Haircut, lock: Lock) {
 }
 
 pub proof fn grows_by_its_own_amount(haircut: Haircut, lock: Lock, day: Day) {
-  require day < last_day
+  require day < max_day
   claim haircut.length_on(day + 1, lock) - haircut.length_on(day, lock)
     == haircut.hair.growth_of(lock)
 }
 
 pub proof fn cowlick_never_skips_its_awkward_length(haircut: Haircut, day: Day) {
-  require day < last_day
+  require day < max_day
   require haircut.length_on(day, haircut.hair.cowlick) < haircut.hair.awkward_length
   require haircut.length_on(day + 1, haircut.hair.cowlick) >= haircut.hair.awkward_length
   claim haircut.hair.is_awkward(

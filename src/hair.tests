@@ -11,7 +11,7 @@ test "a lock grows from the length that it was cut to" {
   var haircut = Haircut.uncut(sample)
   expect haircut.snip(:fringe)
   expect haircut.length_on(0, :fringe) == 20 and haircut.length_on(7, :fringe) == 41
-  expect haircut.length_on(7, :top) == 107 and haircut.length_on(last_day, :nape) == 328
+  expect haircut.length_on(7, :top) == 107 and haircut.length_on(max_day, :nape) == 328
 }
 
 test "the scissors stop at the shortest length" {

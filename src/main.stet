@@ -1,6 +1,7 @@
 // haircut
 //
-// Shows a screen on the terminal until the user quits.
+// Reads the command line, and runs a free game or a shift on the terminal until the player quits.
+// It opens a shift's file, has it saved after each change, and chooses the exit code.
 import cli
 import io
 import screen_io { ScreenIo }
@@ -67,7 +68,7 @@ fn work_a_shift(screen: Screen, path: Path, seed: Int?) -> u8 {
   (shift, file) = (save_file.resume(path, seed)
       else save_file.begin(path, seed else random_seed())) catch e {
     return match e {
-      save_file.Refusal(refusal) => report_refusal(path.display(), refusal)
+      save_file.UnusableSave(reason) => report_unusable(path.display(), reason)
       io.Error(error) => io.report(1, "haircut: can't keep a shift in {error}")
     }
   }
@@ -89,8 +90,8 @@ fn work_a_shift(screen: Screen, path: Path, seed: Int?) -> u8 {
   code
 }
 
-fn report_refusal(name: Str, refusal: save_file.Refusal) -> u8 {
-  match refusal {
+fn report_unusable(name: Str, reason: save_file.UnusableSave) -> u8 {
+  match reason {
     :not_a_save(error) => io.report(1, "haircut: {name} isn't a whole save: {error}")
     :forbidden(flaw) => io.report(1, "haircut: {name} holds {flaw.message}")
     :other_seed(saved) =>

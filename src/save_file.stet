@@ -4,7 +4,7 @@ import file_changes { Snapshot }
 import io
 import json
 import tasks
-import ./app { Flaw }
+import ./flaw { Flaw }
 import ./shift { SavedShift, Shift }
 
 pub type SaveFile {
@@ -32,7 +32,7 @@ spec fn SaveFile.may_replace(self, bytes: [u8]) -> Bool { @own == bytes or @in_d
 pub type Status = saved | failed | file_changed
 
 // Why a file that could be read isn't used.
-pub type Refusal = not_a_save(json.Error) | forbidden(Flaw) | other_seed(saved: Int)
+pub type UnusableSave = not_a_save(json.Error) | forbidden(Flaw) | other_seed(saved: Int)
 
 // Resumes the shift in a file, which has to be on `seed` if that's given. Returns none if there's
 // no file.
@@ -42,7 +42,7 @@ pub fn resume(path: Path, seed: Int?) -> (Shift, SaveFile)? {
     last io.read returned had and written == had and file.own == had and file.in_doubt.is_empty()
   }
 
-  claim if fails Refusal(_) { SaveFile.write never called }
+  claim if fails UnusableSave(_) { SaveFile.write never called }
 
   found = try io.stat(path)
   if found.kind is :folder { fail io.error(path, :is_folder) }
@@ -51,9 +51,9 @@ pub fn resume(path: Path, seed: Int?) -> (Shift, SaveFile)? {
   if found.kind is not :file { fail io.error(path, :not_file) }
 
   contents = io.read(path)
-  saved = json.decode_saved<SavedShift>(contents) catch e { fail Refusal.not_a_save(e) }
-  shift = Shift.resume(saved) catch flaw { fail Refusal.forbidden(flaw) }
-  if seed is some(wanted) and wanted != shift.seed { fail Refusal.other_seed(shift.seed) }
+  saved = json.decode_saved<SavedShift>(contents) catch e { fail UnusableSave.not_a_save(e) }
+  shift = Shift.resume(saved) catch flaw { fail UnusableSave.forbidden(flaw) }
+  if seed is some(wanted) and wanted != shift.seed { fail UnusableSave.other_seed(shift.seed) }
 
   // This finds out now if it can't be written.
   var file = SaveFile { path, latest: saved, own: contents }

@@ -1,6 +1,7 @@
 import file_details
 import system { FakeDisk }
 import ./samples { game_in }
+import ./app
 
 with Fs, Disk, FileInfo, FileControl = FakeDisk.new()
 
@@ -25,13 +26,13 @@ test "a save is read, and left as it was until something changes" {
 
 test "a save on another seed is refused" {
   Fs.write_file("save", sample)
-  expect resume("save", 2) fails Refusal.other_seed(1)
+  expect resume("save", 2) fails UnusableSave.other_seed(1)
 }
 
 test "no part of a save is taken for the whole" {
   for size in 0..sample.size {
     Fs.write_file("save", sample.first_bytes(size))
-    expect resume("save", none) fails Refusal.not_a_save(_)
+    expect resume("save", none) fails UnusableSave.not_a_save(_)
   }
 }
 
@@ -56,7 +57,7 @@ test "a save with a field missing, unknown, repeated or out of range is refused"
   )
   damaged = sample.replace(from, to)
   Fs.write_file("save", damaged)
-  expect resume("save", none) fails Refusal.not_a_save(_)
+  expect resume("save", none) fails UnusableSave.not_a_save(_)
   expect io.read_text("save") == damaged
 }
 

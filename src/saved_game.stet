@@ -1,6 +1,8 @@
 // What's kept of a game while the player is away.
 part of app
 
+import ./flaw { Flaw }
+
 // The customer isn't here, since the seed and the number give the same one again.
 pub data SavedGame {
   snips: Cut,
@@ -10,17 +12,6 @@ pub data SavedGame {
   tried: Set<Cut>,
   // What each day was last seen with, from day 1.
   seen: List<Cut>,
-}
-
-// Why no play could have led to a save. `message` finishes the sentence "It holds".
-pub table Flaw     | message: LogLine {
-  seventh_customer | "a seventh customer"
-  early_closing    | "a shift that closed before its sixth customer"
-  unearned_tip     | "a tip from a customer who never left the chair"
-  short_lock       | "a lock under 10 mm"
-  late_day         | "a day after the last occasion"
-  skipped_day      | "a day that the haircut never reached"
-  miscounted_tries | "marks that don't match the haircuts tried"
 }
 
 // Says that the rules allow this game with this customer.

@@ -1,8 +1,9 @@
 // A shift of six customers, and the tips that they pay. This module knows nothing about the screen
 // or the disk.
 import json { Json }
-import ./app { App, Flaw, Move, SavedGame, picks_a_lock }
+import ./app { App, Move, SavedGame, picks_a_lock }
 import ./booking { all_met }
+import ./flaw { Flaw }
 import ./tips { Tally, full_tip, least_tip }
 
 pub const customer_count = 6

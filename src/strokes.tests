@@ -1,6 +1,6 @@
-import ./hair { fastest_growth, last_day, longest_on_arrival, shortest }
+import ./hair { fastest_growth, longest_on_arrival, max_day, shortest }
 
-const longest = longest_on_arrival + fastest_growth * last_day
+const longest = longest_on_arrival + fastest_growth * max_day
 
 // Returns each pixel that the lock covers, counted across and down from its root.
 fn offsets(lock: Lock, length: Length, pose: Pose) -> List<Point> {
