@@ -1,97 +1,76 @@
 # A Haircut for Later
 
-A barber's puzzle for the terminal. A customer wants to look tidy for an interview next week and splendid at a wedding in a month. Give one haircut, step it through weeks of growth, and rewind to the chair until it suits every occasion. Then the next customer comes in, and later ones ask for more.
+This is a barber's puzzle for the terminal. A customer wants to look tidy for an interview next week and splendid at a wedding in a month, and you give just one haircut. You step it through weeks of growth, and rewind to the chair until it suits every occasion. Then the next customer comes in, and later ones ask for more.
+
+## Your first customer
+Build the game and start it, in a terminal of at least 80 by 24. In a smaller one, you can only quit.
 
     stet build
-    tmp/main
-    tmp/main --seed 1 --customer 5
-    tmp/main --shift my-shift.json
+    tmp/main --seed 1
 
-The seed and the customer's number are at the top of the screen, and give the same puzzle again. The terminal has to be at least 80 by 24. With fewer than 256 colors, or with `NO_COLOR`, the head is drawn in characters. There the eyebrow is `~`, the eye `o`, the ear `@`, the collar `=` and the clothes `#`, and each sign stays until hair is on what it stands for. A half-covered `o` is `u`, and a half-covered `@` is `a`. White hair is `▒`, and a lock that sticks up has `↑` at its root.
+Priya is in the chair, and her requests are beside her head.
 
+1. Press Enter. The days run on to her interview, where both requests get a ✗.
+2. Press `r` to rewind to the chair.
+3. Press `1` and then Space 11 times, which cuts the fringe to 50 mm. In the same way, snip lock `2` five times, lock `6` eleven times and lock `7` five times.
+4. Press Enter, and the interview gets two ✓. Press Enter again to run on to the wedding.
+
+She says "Perfect, every time!", and `n` calls the next customer. A seed and a customer's number always give the same puzzle, so `--seed 1 --customer 5` goes straight to the fifth. Without `--seed`, the game picks one.
+
+## How to play
 | Key | What it does |
 |-|-|
-| ↑ ↓ or 1 to 9 | Pick a lock. Out of the chair, that lights it up |
-| Esc | Put the light out, or close the help |
-| Space | Snip 10 mm off it, in the chair |
+| ↑ ↓ or 1 to 9 | Pick a lock, and light it up |
+| Space | Snip 10 mm off it, in the chair, down to 10 mm |
 | u | Take back one of its snips, in the chair |
 | h | Show its length in one haircut that works |
 | ← → | Step a day |
 | Enter | Run on to the next occasion. Press it again to skip there |
-| r | Rewind to the chair |
+| r | Rewind to the chair, and keep the haircut |
 | n | Call the next customer, once this one is happy |
 | s | Start the next shift, at the till |
+| Esc | Put the light out, or close the help |
 | ? | Show the rules |
 | q | Quit |
 
-Each lock grows by its own 1 to 4 mm a day. Under 50 mm it stands up, unless a long lock lies on its root. From 50 mm it falls over its neighbors. One lock is a cowlick, which springs up at one awkward length.
+Each lock grows by its own 1 to 4 mm a day. Under 50 mm it stands up, unless a long lock lies on its root, and from 50 mm it falls over its neighbors. One lock is a cowlick, which springs up for an awkward 10 mm of its growth.
 
-To see which lock is at fault on any day, pick it. It lights up as in the chair, pink or `/`, and shows through any locks that lie on it. It stays lit as the days go by, until Esc or a return to the chair. The light costs nothing in a shift, and isn't saved.
+A request gets its mark when you reach its day. After a recut, the mark is in brackets until you look at that day again. Any haircut that earns every ✓ wins, and the hints all come from one that does.
 
-On an occasion, the light leaves in sight what that day's requests are judged by. If they're about the white streak and it shows, a speck of it stays white. If they're about locks sticking up, other locks' tufts stay in front. In characters, it's the signs for those requests that stay, such as `=` or `↑`. **So a lit lock may show no `/` on a half-covered ear or eye,** even if it's the one that covers it. Where hair has taken the place of such a sign, `/` shows only if the lit lock itself is on what the sign stands for.
+A lit lock is pink, and shows through any that lie on it. In the chair the roots are numbered, and the selected lock is always lit. On other days, pick a lock to see whether it's at fault. It stays lit until you press Esc or go back to the chair. On an occasion, the light leaves in sight what that day's requests are judged by, such as other locks' tufts or the last speck of a white streak.
+
+With fewer than 256 colors, or with `NO_COLOR`, the head is drawn in characters. The eyebrow is `~`, the eye `o`, the ear `@`, the collar `=` and the clothes `#`, until hair is on them. A half-covered `o` is `u`, and a half-covered `@` is `a`. White hair is `▒`, a lock that sticks up has `↑` at its root, and the light is `/`. Signs that are judged that day stay in front of the light, **so a lit lock may show no `/` on a half-covered ear or eye,** even if it's the one that covers it.
 
 ## Working a shift
-`--shift FILE` plays customers 1 to 6 of a seed for tips. If FILE doesn't exist, a shift begins on `--seed` or a random seed. If it does, you're back where you left off. The top row shows this customer's tries and tip, and the takings so far.
+    tmp/main --shift my-shift.json
 
-A tip is 20, less 2 for each lock hinted and 1 for each try after the first, and never under 1. A try is a haircut that leaves the chair, even uncut or for one day. Going back to an earlier one is free, and so is snipping. The tip is paid when `n` sends off a delighted customer.
+A shift is a seed's first six customers, played for tips and kept in a file. If the file exists, you're back where you left off, with the light out.
 
-After the sixth, the till shows each tip, the total out of 120, the best total in this file, and a rank: Master barber from 100, Barber from 60, or else Apprentice. There `s` starts a shift on the next seed, and `n` does nothing.
+A tip is 20, less 2 for each lock hinted and 1 for each try after the first, and never under 1. A try is a haircut that leaves the chair, even uncut or for one day, and going back to an earlier one is free. Hints cost nothing in a free game, even on a shift's seed. The tip is paid when `n` sends off a delighted customer.
 
-FILE is saved at the start and at every change. Killing the program leaves a whole save, and perhaps a hidden temporary file beside it. If a save fails, play goes on, and the screen says "Not saved" until one succeeds.
+After the sixth, the till shows the total out of 120, the best total in this file, and your rank: Master barber from 100, Barber from 60, or else Apprentice. There `s` starts a shift on the next seed, and `n` does nothing.
 
-A game only replaces FILE if that holds what the game last read or wrote, or is missing. Otherwise the save fails, and the screen says "Not saved: the file has changed". So of two games on one file, the first to make a move keeps it, and the other's moves aren't saved. Games on one machine take turns, even if they save at the very same moment. Other programs don't, so what one writes in the instant between a game's last look at FILE and its save can be lost.
+The file is saved at the start and at every change. Killing the game leaves a whole save, and perhaps a hidden temporary file beside it. If a save fails, play goes on, and the screen says "Not saved" until one succeeds.
 
-| Exit code | Why it won't start. FILE is left as it was |
-|-|-|
-| 2 | `--customer` with `--shift`, or a `--seed` other than the saved one |
-| 1 | FILE can't be read or written, as with a link into a folder that's missing. Or it isn't a whole save, or holds what the rules forbid |
+A game only replaces the file if it's missing, or is as that game last read or wrote it. Otherwise the screen says "Not saved: the file has changed". So of two games on one file, the first to make a move keeps it. Games on one machine take turns to save, but other programs don't, so what one writes in the instant before a save can be lost.
+
+If the file can't be read or written, isn't a whole save or holds what the rules forbid, the game exits with 1 and leaves it as it was. It exits with 2 if `--seed` isn't the saved one, or if `--customer` is given with `--shift`.
 
 ## What's proved
-The proofs cover the rules and the state of a game. They stop short of the screen, the disk, the shape of a single lock and what a request means. They say what each move does, but that a key makes the right move, in a free game or a shift, is only tested.
+`stet prove` checks these rules for every game. The proofs say what each move does, and stop short of the keys, the screen, the disk, the shape of a single lock and what a request means.
 
-### Hair
-- In the chair, a snip takes 10 mm off the selected lock and no other, unless less than 10 mm would be left. Taking one back puts 10 mm on again, and no lock leaves the chair longer than it came in.
-- Nothing changes a customer's haircut outside the chair. Nor does picking a lock, asking for a hint, moving through the days or a refused call for the next customer.
-- Each lock grows by its own whole number of millimeters every day, and no customer's locks all grow alike.
-- A lock counts as falling from 50 mm, and the cowlick as sprung for just its awkward 10 mm, which it can't grow past overnight.
-- A day's picture has hair just where the locks reach with that day's lengths.
-- Working out a picture and judging it never crashes or hangs.
-
-### Customers
-- Every customer has two or three occasions with two or three requests each. They're on different days, in order, and the player can step to them all. Running on never passes one, and skipping lands on the next.
-- One haircut meets all of a customer's requests. From any point in any game, cutting to the hints and stepping to the last day wins (src/walkthrough.stet). So does any other haircut that meets the requests.
-- No customer is satisfied by no cut, by clippers all over, or by the same amount off everywhere.
-- A request gets its mark once its day has been reached. The mark is up to date just when that day was last seen with the present haircut, and then it comes from that haircut's picture on that day.
-- A customer is delighted just when every request has an up-to-date ✓, and the next one can be called just then. No move sends one away with a request unmet.
-
-Customers are made up at random until one passes the game's checks. These include that one haircut meets every request, that no lazy haircut such as clippers does, and that the locks don't all grow alike. It's proved that every customer has passed those three. That such a customer always turns up is only tested.
-
-### The light
-- Out of the chair, picking a lock lights it until the light is put out or the customer is back in the chair. A resumed shift starts unlit.
-- Lighting a lock or putting it out changes nothing but the selection, the light and the message about a refused key, in a free game or a shift. So it leaves the haircut, the day, the marks, the tries and the tip alone, and days that are running go on.
-- The light's shape stays within that day's hair, and out of the chair there's none unless a lock is lit. That it's the selected lock's shape, and how it's drawn, are only tested.
-
-### Shifts
-- A try is counted just when a haircut is out of the chair for the first time, and a hint just the first time that it's asked for that lock. The tip follows from those counts as above, and never rises.
-- In a shift, the takings are the sum of the tips paid. A tip is paid just when a delighted customer is sent off, as it then stands. The next customer then starts afresh, or after the sixth the till opens, and there's no other way past one.
-- At the till, no move of a game does anything, not even calling the next customer. Starting a new shift works only there, and keeps the best total. That it's on the next seed is only tested.
-- No move lowers the best total, and only a finished shift raises it.
-- The text of a shift's own save is never refused as damaged or forbidden. It gives back the same customer or till, haircut, day, selected lock, marks, hints, haircuts tried, tips and best total (src/coming_back.stet).
-
-### The file
-- A free game uses no file. A shift only writes by asking the library to replace FILE whole, provided that it's missing or holds bytes that this game has on record as its own.
-- That record is empty for a new shift, and is just the bytes that were read for a resumed one. A save adds nothing to it but what it tried to write, and a write that succeeds leaves only that.
-- Opening a save writes nothing if its contents or its seed are refused, and otherwise only the bytes that were read.
-
-It's only tested that the library keeps to that condition, that the record is right after a save that fails, and that the program stops after a refusal.
+- **Hair is cut and grows by the rules.** A snip shortens only the selected lock, none leaves the chair longer than it came in, and nothing changes a haircut outside the chair. Each lock grows by its own fixed amount and falls or springs up at the right length, and a day's picture has hair just where the locks reach.
+- **Every game can be won.** From any point, cutting to the hints and stepping to the last day delights the customer, and so does any other haircut that meets the requests. Leaving the hair uncut never does, nor do clippers all over or the same amount off everywhere. Customers are made up at random until one passes those checks, and it's only tested that one always turns up.
+- **The marks are honest.** A request has no mark until its day is reached. An up-to-date mark comes from the present haircut's picture on that day, and a customer is delighted just when every request has an up-to-date ✓.
+- **The light is harmless.** It changes no haircut, day, mark, try or tip, and its shape stays within that day's hair.
+- **Tips are fair.** A tip follows the rule above and never rises. It's paid once, when a delighted customer is sent off, and the takings are the sum of the tips. No move lowers the best total.
+- **Coming back costs nothing.** The text of a shift's own save is never refused, and gives back the same game but for the light, a run of days and the message about a refused key.
+- **A save asks to replace only the game's own bytes.** The game asks a library to replace the whole file, provided that it's missing or holds bytes that this game read or tried to write. Opening a save writes back only what it read, and nothing if its contents or its seed are refused. A free game uses no file.
 
 ## What's only tested
-- That the screen shows the picture that's judged, and that each request means what its words say. A second judge reads the drawn head, in color and in characters, and has to agree with the marks and with the signs by the locks' numbers. In color it finds tufts and curls by their shapes. In characters it finds curls by their shape and tufts by their `↑`, and the outline is compared with the picture's.
-- That the light has the selected lock's shape for that day, and that the head has nothing over it when no lock is lit. The second judge also has to agree with the marks with each lock lit in turn. That in characters a lock is only lit on a judged part that it touches is tested on generated heads, and for each falling lock at every length to 320 mm.
-- That a lock counts as past the collar just when it hangs below the collar's edge, at every length.
-- That every color of hair, and the light's pink, is at least 0.08 in Oklab from the eyebrow, eye, ear, collar, clothes and backdrop, on every occasion. Color blindness isn't tested.
-- That a standing lock is drawn upright, a sprung one as a curl and any other lying down, for every lock at every length. Generated heads test that nothing that sticks up is buried, and which locks hold down which is tested for every pair, at every length of the long one.
-- That the keys do what the table says, and that only quitting works while the terminal is too small. Generated keys are compared with a plain model, and a script plays six customers in the built program by following the hints.
-- That the search for a customer ends, and that its occasions differ and its requests are on different topics. It checks as it runs that every occasion matters.
-- That the keys make the same moves in a shift, and that its score, help and till are right and fit the screen. That includes the rank. Generated keys are compared with a plain model of the tip.
-- That every change reaches the file, that only a missing file begins a new shift, and each refusal's message and exit code. That a shift only starts if FILE then holds it is tried for each kind of name, with and without links. Simulated runs are killed, lose power, meet a full or failing disk and share a file. Generated mixes of two games, other writers and a failing disk test that a game saves just when FILE is its own or missing. A script works two shifts in the built program, takes its folder away, and runs two games on one file.
+`stet test --scripts` checks the rest, on chosen and generated cases.
+
+- **The screen shows what's judged, and each request means what it says.** A second judge reads the drawn head, in color and in characters, lit and unlit, and has to agree with the marks. In characters it takes a tuft's `↑` on trust. Other tests cover each lock's shape at every length, which locks hold down which, and how the light is drawn.
+- **Hair stands out from what it covers.** Its colors are measured against those of all that's judged, but color blindness isn't tested.
+- **The keys make the right moves.** Generated keys are compared with a plain model of the game and the tip, and a script plays whole shifts in the built program. The help, the till, the rank and the next shift's seed are tested too.
+- **The file really is kept safe.** Simulated games are killed, lose power, meet a full or failing disk and share a file. These test that every change is saved, that the library keeps to its condition, that a game knows its own bytes after a failed save, and each refusal's message and exit code.

@@ -80,6 +80,18 @@ fn expect_refusal(arguments: Str, exit_code: Int, reason: Str) {
   expect all_files() == before
 }
 
+test "README.md's first customer is delighted as it says" {
+  on_machine(() => {
+    game = launch("--seed 1")
+    expect screen(game).contains("Priya:") and marks_in(press(game, "\r")) == "✗ ✗"
+    cut = press(game, "r1{" ".repeat(11)}2{" ".repeat(5)}6{" ".repeat(11)}7{" ".repeat(5)}")
+    expect cut.contains("mm     50 ") and marks_in(press(game, "\r")) == "✓ ✓"
+    game.type_text("\r")
+    expect becomes_true(5s, () => screen(game).contains("Perfect, every time!"))
+    expect press(game, "n").contains("customer 2, seed 1")
+  })
+}
+
 test "a free game writes nothing" {
   on_machine(() => {
     before = all_files()
