@@ -200,7 +200,11 @@ pub fn App.tally(self) -> Tally {
 }
 
 // Returns what a day was last seen with, or none if it has never been reached.
-fn App.seen_on(self, day: Day) -> Cut? { @seen.get(day - 1) }
+fn App.seen_on(self, day: Day) -> Cut? {
+  claim (result is not none) == (1 <= day <= @seen.size)
+
+  @seen.get(day - 1)
+}
 
 // Says that the player last saw this day with the present haircut.
 pub spec fn App.has_seen(self, day: Day) -> Bool { @seen_on(day) == @haircut.snips }
